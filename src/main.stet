@@ -1,0 +1,37 @@
+// broker --listen HOST:PORT [--data DIR]
+//
+// Ranks classified ads against the recent prices of their peers, and sends the bargains to buyers.
+import cli
+import net
+import system
+import tasks
+import server/listener
+import server/saved_state
+import ./market { database }
+import ./talk
+
+data Options is cli.Cli {
+  listen: net.Address,  // where the site's feed and buyers connect
+  data: cli.File?,      // the folder that holds the recent ads (data by default)
+}
+
+fn serve(address: net.Address) {
+  has_listened = listener.serve(
+    address.host,
+    address.port,
+    talk.options,
+    port => Console.line("listening on {address.line_with_port(port)}"),
+    connection => talk.handle_connection(edit connection),
+    talk.send_goodbye,
+  )
+  if not has_listened { tasks.quit(1) }
+}
+
+fn main() {
+  system.private_file_modes()
+  options = cli.read<Options>("broker")
+  folder: Path = options.data?.path() else "data"
+  with saved_state.Store = database.open_in(folder, saved_state.Options {}) {
+    database.upkeep().run(() => serve(options.listen))
+  }
+}

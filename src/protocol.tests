@@ -1,0 +1,43 @@
+test "an ad's model, condition and city are read in any case, and its ids exactly" {
+  expect parse("AD A1 Bola Firman-SPG3000 Tokunbo Lagos 185000") == :post(Ad {
+    id: "A1",
+    seller: "Bola",
+    model: "firman-spg3000",
+    condition: :tokunbo,
+    city: "lagos",
+    price: 185_000,
+  })
+}
+
+test "a bad line is rejected for the part that's wrong" {
+  for (line, reason) in [
+    ("", Rejection.unknown),
+    ("ad a s m new c 1", :unknown),
+    ("AD a s m new c", :arguments),
+    ("AD a s m new port harcourt 1", :arguments),
+    ("AD a\" s m new c 1", :id),
+    ("AD a ṣọla m new c 1", :seller),
+    ("AD a s * new c 1", :model),
+    ("AD a s m broken c 1", :condition),
+    ("AD a s m new * 1", :city),
+    ("AD a s m new c 0", :price),
+    ("AD a s m new c -5", :price),
+    ("AD a s m new c 185,000", :price),
+    ("AD a s m new c 1000000000001", :price),
+    ("AD a s m new c 99999999999999999999999", :price),
+  ] {
+    expect rejection_of(line) == reason
+  }
+}
+
+test "a name has at most 64 bytes" {
+  expect rejection_of("AD a s {"m".repeat(64)} new c 1000000000000") is none
+  expect rejection_of("AD a s {"m".repeat(65)} new c 1") == :model
+}
+
+test "no line makes the parser panic" (line: List<u8>) { _ = rejection_of(line) }
+
+fn rejection_of(line: [u8]) -> Rejection? {
+  _ = parse(line) catch reason { return reason }
+  none
+}

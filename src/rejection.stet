@@ -1,0 +1,10 @@
+// Why a request was refused. The client gets "ERR" and the case's name.
+pub type Rejection =
+  | unknown    // There's no such command.
+  | arguments  // It has the wrong number of arguments.
+  | id         // An ad's id is malformed.
+  | seller     // A seller's id is malformed.
+  | model      // A model's name is malformed.
+  | condition  // There's no such condition.
+  | city       // A city's name is malformed.
+  | price      // A price isn't a whole number of naira in range.
