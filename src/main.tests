@@ -3,8 +3,14 @@ import server/scenarios { checkpoint, power_loss, send_sigterm, set_disk_fault, 
 
 with scenarios
 
+const token = "0123456789abcdef0123456789abcdef"
+
 fn with_broker(scenario: fn()) {
-  scenarios.run(main, settings: ["--listen", "127.0.0.1:8090"], scenario)
+  scenarios.run(
+    main,
+    settings: ["--listen", "127.0.0.1:8090", "FEED_TOKENS=site:{token}"],
+    scenario,
+  )
 }
 
 // Sends a line on the named connection, which stays open, and returns whatever comes back.
@@ -19,13 +25,26 @@ fn send_last(connection: Str, line: Str) -> Text {
   reply.bytes().utf8_lossy().trim_end()
 }
 
+fn sign_in(connection: Str) { expect send(connection, "FEED {token}") == "OK" }
+
 // ## The feed
+
+test "only a connection that has sent the token can post" {
+  with_broker(() => {
+    sign_in("feed")
+    expect send_last("stranger", "AD a bola firman used lagos 100") == "ERR denied"
+    expect send_last("guesser", "FEED site\nAD a bola firman used lagos 100") == "ERR denied"
+    expect send("feed", "AD a bola firman used lagos 100") == "OK unranked"
+  })
+}
 
 test "a confirmed ad survives a power failure" {
   with_broker(() => {
+    sign_in("before")
     expect send("before", "AD a bola firman used lagos 100") == "OK unranked"
     power_loss()
     start([])
+    sign_in("after")
     expect send("after", "AD a bola firman used lagos 100") == "OK repeat"
     expect send("after", "AD a bola firman used lagos 90") == "OK unranked"
   })
@@ -33,9 +52,11 @@ test "a confirmed ad survives a power failure" {
 
 test "an ad that can't be saved ends the connection, and can be sent again" {
   with_broker(() => {
+    sign_in("first")
     set_disk_fault(:full)
     expect send_last("first", "AD a bola firman used lagos 100") == "ERR down"
     set_disk_fault(:ok)
+    sign_in("second")
     expect send("second", "AD a bola firman used lagos 100") == "OK unranked"
   })
 }
@@ -44,6 +65,8 @@ test "an ad that can't be saved ends the connection, and can be sent again" {
 
 test "a bad argument leaves the connection open, but a line that's no command closes it" {
   with_broker(() => {
+    sign_in("first")
+    sign_in("second")
     expect send("first", "AD a bola firman used lagos free") == "ERR price"
     expect send_last("first", "HELLO\nAD a bola firman used lagos 100") == "ERR unknown"
     expect send("second", "AD a bola firman used lagos 100") == "OK unranked"
@@ -53,7 +76,7 @@ test "a bad argument leaves the connection open, but a line that's no command cl
 
 test "a shutdown doesn't wait for an idle client" {
   with_broker(() => {
-    expect send("feed", "AD a bola firman used lagos 100") == "OK unranked"
+    sign_in("feed")
     since = checkpoint()
     send_sigterm()
     expect since.exit_codes() == [0]

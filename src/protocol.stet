@@ -2,11 +2,12 @@
 import ./ads { Ad, Condition, Id, Naira, Name }
 import ./rejection { Rejection }
 
-pub type Request = post(Ad)
+pub type Request = sign_in(token: Text) | post(Ad)
 
 pub fn parse(line: [u8]) -> Request {
   text = line.utf8() else fail Rejection.unknown
   match text.words().list() {
+    ["FEED", token] => :sign_in(token)
     ["AD", id, seller, model, condition, city, price] => :post(Ad {
       id: parse_id(id),
       seller: Id.of(seller) else fail Rejection.seller,
@@ -15,7 +16,7 @@ pub fn parse(line: [u8]) -> Request {
       city: parse_city(city),
       price: Naira.of(price.parse_digits(10) else fail Rejection.price) else fail Rejection.price,
     })
-    ["AD", ..] => fail Rejection.arguments
+    ["FEED" | "AD", ..] => fail Rejection.arguments
     else => fail Rejection.unknown
   }
 }

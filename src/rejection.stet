@@ -2,6 +2,8 @@
 pub type Rejection =
   | unknown    // There's no such command.
   | arguments  // It has the wrong number of arguments.
+  | denied     // The token is wrong, or the command needs one.
+  | busy       // This address has tried too many wrong tokens.
   | id         // An ad's id is malformed.
   | seller     // A seller's id is malformed.
   | model      // A model's name is malformed.

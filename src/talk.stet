@@ -1,8 +1,11 @@
 // Handles one connection. A write gets its reply only once it's on disk.
 import error
 import net
+import server/auth_throttle
+import server/config
 import server/listener
 import server/rules
+import server/saved_state
 import ./ads { Ad, Listing }
 import ./market { database }
 import ./protocol { Request }
@@ -17,14 +20,19 @@ pub const options: listener.Options = listener.Options {
   files_per_connection: 0,
 }
 
-pub fn handle_connection(edit connection: listener.Connection) {
+// What one connection has asked for so far.
+type Session { is_feed: Bool = false }
+
+pub fn handle_connection(edit connection: listener.Connection, feed_tokens: config.Tokens) {
+  var session = Session {}
   loop {
     connection.mark_idle()
     line = connection.read_line(max_line_size)
-    reply = respond(protocol.parse(line)) catch e {
+    reply = session.respond(protocol.parse(line), connection.socket, feed_tokens) catch e {
       match e {
-        // The client may be speaking another protocol, so its later lines mustn't run as commands.
-        Rejection(:unknown) => return connection.send("ERR unknown\n")
+        // The client may be guessing tokens or speaking another protocol, so read no more from it.
+        Rejection(reason) if reason is :unknown | :denied | :busy =>
+          return connection.send("ERR {reason.name}\n")
         Rejection(reason) => "ERR {reason.name}"
 
         // Closing keeps a feed's later writes from being saved ahead of this one's retry.
@@ -39,9 +47,27 @@ pub fn handle_connection(edit connection: listener.Connection) {
   }
 }
 
-fn respond(request: Request) -> Text {
+fn Session.respond(
+  edit self,
+  request: Request,
+  socket: net.Conn,
+  feed_tokens: config.Tokens,
+) -> Text {
+  // Only a feed that has signed in can change the market.
+  claim if not old @is_feed { saved_state.Database.change never called }
+  claim if @is_feed and not old @is_feed { auth_throttle.verify_token_text returned :valid(_) }
+
   match request {
-    :post(ad) => post(ad)
+    :sign_in(token) => {
+      match auth_throttle.verify_token_text(socket, token, feed_tokens) {
+        :valid(_) => @is_feed = true
+        :invalid => fail Rejection.denied
+        :try_later => fail Rejection.busy
+      }
+
+      "OK"
+    }
+    :post(ad) => if @is_feed { post(ad) } else { fail Rejection.denied }
   }
 }
 
