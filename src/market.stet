@@ -1,9 +1,46 @@
 // The saved state: the recent ads. Nothing here waits or reads the clock.
 import server/saved_state
 import server/store
-import ./ads { Ad, Id, Listing }
+import ./ads { Ad, Condition, Id, Listing, Name }
+import ./groups { Group, Scope }
+import ./rejection { Rejection }
 
-pub type Market { listings: store.Table<Id, Listing> = store.Table() }
+// Gathering a group steps over each seller's older ads, so this bounds that work.
+const max_ads_per_seller_and_model = 200
+
+// A model's ads are numbered from 1 as they arrive. That orders them even if the clock is set back.
+pub type Number = Int where it >= 0
+
+data Entry { listing: Listing, number: Number }
+
+// The first three serve the three scopes. Each starts with a model and the name of a condition.
+data EntryIndexes {
+  city: store.Index<(Name, Text, Name, Number)>,
+  country: store.Index<(Name, Text, Number)>,
+  same_or_worse: store.Index<(Name, Text, Number)>,
+  seller: store.Index<(Name, Id)>,
+}
+
+EntryIndexes is store.Indexes<Id, Entry> {
+  fn add_keys(edit self, _id: Id, entry: Entry) {
+    ad = entry.listing.ad
+    @city.add((ad.model, ad.condition.name, ad.city, entry.number))
+    @country.add((ad.model, ad.condition.name, entry.number))
+    for condition in Condition.all {
+      if ad.condition.grade <= condition.grade {
+        @same_or_worse.add((ad.model, condition.name, entry.number))
+      }
+    }
+
+    @seller.add((ad.model, ad.seller))
+  }
+}
+
+pub type Market {
+  entries: store.Table<Id, Entry, store.InMemory, EntryIndexes> = store.Table(),
+  last_numbers: store.Table<Name, Number> = store.Table(),
+}
+
 pub Market is store.Tables
 
 pub Market is saved_state.Stored {
@@ -12,13 +49,51 @@ pub Market is saved_state.Stored {
 
 pub const database = saved_state.Database<Market>.new()
 
+pub fn Market.last_number(self, model: Name) -> Number { @last_numbers.get(model) else 0 }
+
+// Gathers the latest ad from each of the sellers who have most recently posted within a scope.
+fn Market.group(self, ad: Ad, scope: Scope, now: Moment) -> Group {
+  var group = Group(ad, scope, now)
+  (model, condition) = (ad.model, ad.condition.name)
+  match scope {
+    :city => fill(edit group, @entries.all_by(it => it.city).under((model, condition, ad.city)))
+    :country => fill(edit group, @entries.all_by(it => it.country).under((model, condition)))
+    :same_or_worse =>
+      fill(edit group, @entries.all_by(it => it.same_or_worse).under((model, condition)))
+  }
+
+  group
+}
+
+fn fill<K: store.SavedKey>(
+  edit group: Group,
+  take oldest_first: store.Iter<Id, Entry, store.InMemory, store.ByIndex<K>>,
+) {
+  for row in oldest_first.reversed() {
+    group.offer(row.value().listing)
+    if group.is_full() { break }
+  }
+}
+
 pub type Outcome = repeat | unranked
 
 // Records an ad, in place of any with its id. Sending the same ad again changes nothing, so a feed
-// can safely retry.
+// can safely retry. If this fails, discard the market, as a change to the store does.
 pub fn Market.post(edit self, listing: Listing) -> Outcome {
-  ad = listing.ad
-  if @listings.get(ad.id) is some(known) and known.ad == ad { return :repeat }
-  @listings.put(ad.id, listing)
+  Listing { ad, posted: now } = listing
+  if @entries.get(ad.id) is some(known)
+      and known.listing.ad == ad
+      and groups.is_recent(known.listing, now) {
+    return :repeat
+  }
+
+  @entries.remove(ad.id)
+  if @entries.count_by(it => it.seller, (ad.model, ad.seller)) >= max_ads_per_seller_and_model {
+    fail Rejection.quota
+  }
+
+  number = @last_number(ad.model) + 1
+  @last_numbers.put(ad.model, number)
+  @entries.insert(ad.id, Entry { listing, number })
   :unranked
 }

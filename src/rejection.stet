@@ -10,3 +10,4 @@ pub type Rejection =
   | condition  // There's no such condition.
   | city       // A city's name is malformed.
   | price      // A price isn't a whole number of naira in range.
+  | quota      // The seller has too many recent ads for this model.

@@ -1,0 +1,64 @@
+// Which ads another may be compared with.
+import ./ads { Ad, Listing }
+
+// Prices stop counting after this long.
+pub const recent: Duration = 24h * 14
+
+// A busy market's group holds just its latest prices, so that it follows them as they move.
+pub const max_peers = 29
+
+// How far a comparison reaches, from the narrowest to the widest. Each is within one model.
+pub type Scope =
+  | city           // The same condition and city.
+  | country        // The same condition, in any city.
+  | same_or_worse  // The same condition or a worse one, in any city.
+
+fn Scope.covers(self, ad: Ad, other: Ad) -> Bool {
+  other.model == ad.model and match self {
+    :city => other.condition == ad.condition and other.city == ad.city
+    :country => other.condition == ad.condition
+    :same_or_worse => other.condition.grade <= ad.condition.grade
+  }
+}
+
+pub fn is_recent(listing: Listing, now: Moment) -> Bool { now - listing.posted < recent }
+
+// The seller's other ads are left out too, or a costly decoy could make this one look cheap.
+pub fn is_peer(ad: Ad, scope: Scope, other: Ad) -> Bool {
+  // An ad is never compared with itself, or with its own seller.
+  claim if result { other.id != ad.id and other.seller != ad.seller }
+
+  // However wide the scope is, nothing looks cheap beside a different or a better item.
+  claim if result { other.model == ad.model }
+  claim if result and other.condition is :new { ad.condition is :new }
+  claim if result and ad.condition is :used { other.condition is :used }
+
+  other.id != ad.id and other.seller != ad.seller and scope.covers(ad, other)
+}
+
+// The ads that one ad is compared with, which may be too few to judge it by.
+pub type Group {
+  pub readonly ad: Ad,
+  pub readonly scope: Scope,
+  pub readonly now: Moment,
+  pub readonly peers: List<Listing> = [],
+}
+  claim every peer in @peers {
+    is_peer(@ad, @scope, peer.ad) and @now - peer.posted < 24h * 14
+  }
+
+  // Each seller counts at most once.
+  claim every i in 0..@peers.size {
+    every j in 0..i { @peers[i].ad.seller != @peers[j].ad.seller }
+  }
+
+pub fn Group.new(ad: Ad, scope: Scope, now: Moment) -> Group { Group { ad, scope, now } }
+
+pub fn Group.is_full(self) -> Bool { @peers.size >= max_peers }
+
+// Adds a listing if it belongs. Offer the newest first, so that each seller's latest price counts.
+pub fn Group.offer(edit self, other: Listing) {
+  if not is_recent(other, @now) or not is_peer(@ad, @scope, other.ad) { return }
+  if @peers.any(peer => peer.ad.seller == other.ad.seller) { return }
+  @peers.push(other)
+}

@@ -1,0 +1,72 @@
+import ./samples { generator, monday, on_monday }
+
+fn market_of(posted: [Ad]) -> Market {
+  var market = Market {}
+  for ad in posted { _ = market.post(on_monday(ad)) }
+  market
+}
+
+fn peer_ids(market: Market, ad: Ad, scope: Scope, now: Moment = monday) -> List<Text> {
+  market.group(ad, scope, now).peers.map(peer => peer.ad.id)
+}
+
+// ## Groups
+
+test "each scope reaches further, but never to a better condition or another model" {
+  market = market_of([
+    generator("near", 100, :tokunbo),
+    generator("far", 100, :tokunbo, "kano"),
+    generator("worse", 100, :used, "kano"),
+    generator("better", 100, :new),
+    Ad { ..generator("other", 100, :tokunbo), model: "firman2" },
+  ])
+  ad = generator("bola", 90, :tokunbo)
+  expect peer_ids(market, ad, :city) == ["near"]
+  expect peer_ids(market, ad, :country) == ["far", "near"]
+  expect peer_ids(market, ad, :same_or_worse) == ["worse", "far", "near"]
+}
+
+test "a seller counts once, by their latest ad within the scope" {
+  market = market_of([
+    Ad { ..generator("dealer", 100), id: "z-first" },
+    Ad { ..generator("dealer", 120), id: "m-second" },
+    Ad { ..generator("dealer", 140, city: "kano"), id: "a-third" },
+  ])
+  expect peer_ids(market, generator("bola", 90), :city) == ["m-second"]
+  expect peer_ids(market, generator("bola", 90), :country) == ["a-third"]
+}
+
+test "an ad isn't compared with itself or its seller's other ads" {
+  market = market_of([generator("bola", 100), Ad { ..generator("bola", 900), id: "decoy" }])
+  scope = each(Scope.all)
+  expect peer_ids(market, generator("bola", 90), scope) == []
+  expect peer_ids(market, Ad { ..generator("chidi", 90), id: "decoy" }, scope) == ["bola"]
+}
+
+test "a price counts for 14 days" {
+  market = market_of([generator("ade", 100)])
+  expect peer_ids(market, generator("bola", 90), :city, monday + 24h * 14 - 1ms) == ["ade"]
+  expect peer_ids(market, generator("bola", 90), :city, monday + 24h * 14) == []
+}
+
+test "a busy market's group is its latest 29 sellers" {
+  market = market_of(List.filled_by(40, i => generator("s{i}", 100)))
+  expect peer_ids(market, generator("bola", 90), :city) == List.filled_by(29, i => "s{39 - i}")
+}
+
+// ## Posting
+
+test "a repeat doesn't make a price newer, but one that has lapsed is a new ad" {
+  ad = generator("ade", 100)
+  var market = market_of([ad])
+  expect market.post(Listing { ad, posted: monday + 24h * 13 }) is :repeat
+  expect market.post(Listing { ad, posted: monday + 24h * 14 }) is :unranked
+}
+
+test "a seller at the quota can still edit an ad, and sell another model" {
+  ad = generator("dealer", 100)
+  var market = market_of(List.filled_by(200, i => Ad { ..ad, id: "a{i}" }))
+  expect market.post(on_monday(ad)) fails :quota
+  expect market.post(on_monday(Ad { ..ad, id: "a7", price: 90 })) is :unranked
+  expect market.post(on_monday(Ad { ..ad, model: "honda" })) is :unranked
+}
