@@ -27,7 +27,24 @@ fn send_last(connection: Str, line: Str) -> Text {
 
 fn sign_in(connection: Str) { expect send(connection, "FEED {token}") == "OK" }
 
+// Signs in as "feed", and has nine sellers in Lagos ask 110, 120 and so on for a used generator.
+fn open_market() {
+  sign_in("feed")
+  for i in 1..=9 {
+    expect send("feed", "AD a{i} s{i} firman used lagos {100 + 10 * i}") == "OK unranked"
+  }
+}
+
 // ## The feed
+
+test "the feed is told each ad's rank" {
+  with_broker(() => {
+    open_market()
+    expect send("feed", "AD b bola firman used Lagos 125") == "OK rank 3 of 10 city"
+    expect send("feed", "AD c chidi firman used kano 60") == "OK rank 1 of 11 country caution"
+    expect send("feed", "AD d dayo firman new lagos 300") == "OK rank 12 of 12 same_or_worse"
+  })
+}
 
 test "only a connection that has sent the token can post" {
   with_broker(() => {

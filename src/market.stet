@@ -4,6 +4,7 @@ import server/store
 import ./ads { Ad, Condition, Id, Listing, Name }
 import ./groups { Group, Scope }
 import ./rejection { Rejection }
+import ./verdicts { Verdict }
 
 // Gathering a group steps over each seller's older ads, so this bounds that work.
 const max_ads_per_seller_and_model = 200
@@ -53,6 +54,8 @@ pub fn Market.last_number(self, model: Name) -> Number { @last_numbers.get(model
 
 // Gathers the latest ad from each of the sellers who have most recently posted within a scope.
 fn Market.group(self, ad: Ad, scope: Scope, now: Moment) -> Group {
+  claim result.ad == ad and result.scope == scope and result.now == now
+
   var group = Group(ad, scope, now)
   (model, condition) = (ad.model, ad.condition.name)
   match scope {
@@ -75,11 +78,27 @@ fn fill<K: store.SavedKey>(
   }
 }
 
-pub type Outcome = repeat | unranked
+// Judges an ad in the narrowest scope that has enough sellers, whether or not a wider one would
+// flatter it.
+fn Market.judge(self, ad: Ad, now: Moment) -> Verdict? {
+  claim if result is some(verdict) { verdict.group.ad == ad and verdict.group.now == now }
 
-// Records an ad, in place of any with its id. Sending the same ad again changes nothing, so a feed
-// can safely retry. If this fails, discard the market, as a change to the store does.
+  for scope in Scope.all {
+    if verdicts.judge(@group(ad, scope, now)) is some(verdict) { return verdict }
+  }
+
+  none
+}
+
+pub type Outcome = repeat | unranked | ranked(Verdict)
+
+// Judges and records an ad, in place of any with its id. Sending the same ad again changes nothing,
+// so a feed can safely retry. If this fails, discard the market, as a change to the store does.
 pub fn Market.post(edit self, listing: Listing) -> Outcome {
+  claim if succeeds and result is :ranked(verdict) {
+    verdict.group.ad == listing.ad and verdict.group.now == listing.posted
+  }
+
   Listing { ad, posted: now } = listing
   if @entries.get(ad.id) is some(known)
       and known.listing.ad == ad
@@ -95,5 +114,6 @@ pub fn Market.post(edit self, listing: Listing) -> Outcome {
   number = @last_number(ad.model) + 1
   @last_numbers.put(ad.model, number)
   @entries.insert(ad.id, Entry { listing, number })
-  :unranked
+  verdict = @judge(ad, now) else return :unranked
+  :ranked(verdict)
 }

@@ -54,6 +54,50 @@ test "a busy market's group is its latest 29 sellers" {
   expect peer_ids(market, generator("bola", 90), :city) == List.filled_by(29, i => "s{39 - i}")
 }
 
+// ## Judging
+
+fn sellers(count: Size, price: ads.Naira, condition: Condition, city: Str) -> List<Ad> {
+  List.filled_by(count, i => generator("{city}-{condition.name}-{i}", price, condition, city))
+}
+
+fn standing(market: Market, ad: Ad) -> (Scope, Int, Int)? {
+  verdict = try market.judge(ad, monday)
+  (verdict.group.scope, verdict.rank, verdict.out_of())
+}
+
+test "the comparison widens only as far as it has to" {
+  ad = generator("bola", 150, :new)
+  elsewhere = sellers(3, 200, :new, "kano") + sellers(4, 100, :used, "kano")
+  with_neighbors = [9, 8, 6, 5, 2, 1].map(count => {
+    standing(market_of(elsewhere + sellers(count, 140, :new, "lagos")), ad)
+  })
+
+  expect with_neighbors == [
+    some((:city, 10, 10)),
+    some((:country, 9, 12)),
+    some((:country, 7, 10)),
+    some((:same_or_worse, 10, 13)),
+    some((:same_or_worse, 7, 10)),
+    none,
+  ]
+}
+
+test "a used generator isn't a bargain for costing less than new ones" {
+  expect standing(market_of(sellers(20, 300, :new, "lagos")), generator("bola", 150)) is none
+}
+
+test "one dealer's many ads aren't a market" {
+  market = market_of(List.filled_by(50, i => Ad { ..generator("dealer", 300), id: "a{i}" }))
+  expect standing(market, generator("bola", 150)) is none
+}
+
+test "the same price stops being a bargain as the market falls" {
+  ad = generator("bola", 150)
+  earlier = sellers(29, 200, :used, "kano")
+  expect standing(market_of(earlier), ad) == (:country, 1, 30)
+  expect standing(market_of(earlier + sellers(29, 140, :used, "abuja")), ad) == (:country, 30, 30)
+}
+
 // ## Posting
 
 test "a repeat doesn't make a price newer, but one that has lapsed is a new ad" {

@@ -78,6 +78,10 @@ fn post(ad: Ad) -> Text {
   match outcome {
     :repeat => "OK repeat"
     :unranked => "OK unranked"
+    :ranked(verdict) => {
+      caution = if verdict.needs_caution { " caution" } else { "" }
+      "OK rank {verdict.rank} of {verdict.out_of()} {verdict.group.scope.name}{caution}"
+    }
   }
 }
 

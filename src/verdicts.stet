@@ -1,0 +1,54 @@
+// Where an ad's price stands in its group.
+import ./ads { Naira }
+import ./groups { Group }
+
+// With fewer, there's no verdict, and so no bargain.
+pub const min_peers = 9
+
+// A share of the market, counted from the cheapest. A group is too small to tell a finer one.
+pub type Percent = Int where 5 <= it <= 50
+
+pub type Verdict {
+  pub readonly group: Group,
+  pub readonly rank: Int,  // Counts from 1, for the cheapest.
+  pub readonly needs_caution: Bool,
+}
+  claim @group.peers.size >= min_peers
+
+  // A tie goes against the ad, or a price that everyone asks would be the cheapest of all.
+  claim @rank == 1 + @group.peers.count(peer => peer.ad.price <= @group.ad.price)
+
+  // A price is implausible if at least half of the group asks more than double.
+  claim @needs_caution
+    == (2 * @group.peers.count(peer => peer.ad.price > 2 * @group.ad.price) >= @group.peers.size)
+
+pub fn judge(take group: Group) -> Verdict? {
+  claim (result is none) == (group.peers.size < 9)
+  claim if result is some(verdict) { verdict.group == group }
+
+  if group.peers.size < min_peers { return none }
+  price = group.ad.price
+  rank = 1 + group.peers.count(peer => peer.ad.price <= price)
+  needs_caution = 2 * group.peers.count(peer => peer.ad.price > 2 * price) >= group.peers.size
+  Verdict { group, rank, needs_caution }
+}
+
+// The number of prices that the rank is among, which are the group's and the ad's own.
+pub fn Verdict.out_of(self) -> Int { @group.peers.size + 1 }
+
+// The group's middle price, or the higher of its two middle ones.
+pub fn Verdict.median(self) -> Naira {
+  prices = @group.peers.map(peer => peer.ad.price).sorted()
+  prices[prices.size / 2]
+}
+
+pub fn Verdict.is_in_cheapest(self, percent: Percent) -> Bool {
+  claim result == (100 * @rank <= percent * (@group.peers.size + 1))
+
+  // Whatever share a buyer asks for, most of a bargain's group, and five sellers at least, ask
+  // more.
+  spec dearer = @group.peers.count(peer => peer.ad.price > @group.ad.price)
+  claim if result { 2 * dearer > @group.peers.size and dearer >= 5 }
+
+  100 * @rank <= percent * @out_of()
+}
