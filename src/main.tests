@@ -55,6 +55,16 @@ test "only a connection that has sent the token can post" {
   })
 }
 
+test "a removed ad stops counting, and only the feed can remove one" {
+  with_broker(() => {
+    open_market()
+    expect send_last("stranger", "REMOVE a2") == "ERR denied"
+    for id in ["a1", "a1", "never-seen"] { expect send("feed", "REMOVE {id}") == "OK" }
+    expect send("feed", "AD b bola firman used lagos 125") == "OK unranked"
+    expect send("feed", "AD c chidi firman used lagos 126") == "OK rank 3 of 10 city"
+  })
+}
+
 test "a confirmed ad survives a power failure" {
   with_broker(() => {
     sign_in("before")

@@ -106,7 +106,7 @@ pub fn Market.post(edit self, listing: Listing) -> Outcome {
     return :repeat
   }
 
-  @entries.remove(ad.id)
+  @remove(ad.id)
   if @entries.count_by(it => it.seller, (ad.model, ad.seller)) >= max_ads_per_seller_and_model {
     fail Rejection.quota
   }
@@ -117,3 +117,6 @@ pub fn Market.post(edit self, listing: Listing) -> Outcome {
   verdict = @judge(ad, now) else return :unranked
   :ranked(verdict)
 }
+
+// Forgets an ad, if there is one with this id.
+pub fn Market.remove(edit self, id: Id) { @entries.remove(id) }

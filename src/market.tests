@@ -114,3 +114,9 @@ test "a seller at the quota can still edit an ad, and sell another model" {
   expect market.post(on_monday(Ad { ..ad, id: "a7", price: 90 })) is :unranked
   expect market.post(on_monday(Ad { ..ad, model: "honda" })) is :unranked
 }
+
+test "when a seller's latest ad is removed, their earlier one counts again" {
+  var market = market_of([generator("ade", 100), Ad { ..generator("ade", 120), id: "later" }])
+  market.remove("later")
+  expect peer_ids(market, generator("bola", 90), :city) == ["ade"]
+}

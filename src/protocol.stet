@@ -2,7 +2,7 @@
 import ./ads { Ad, Condition, Id, Naira, Name }
 import ./rejection { Rejection }
 
-pub type Request = sign_in(token: Text) | post(Ad)
+pub type Request = sign_in(token: Text) | post(Ad) | remove(Id)
 
 pub fn parse(line: [u8]) -> Request {
   text = line.utf8() else fail Rejection.unknown
@@ -16,7 +16,8 @@ pub fn parse(line: [u8]) -> Request {
       city: parse_city(city),
       price: Naira.of(price.parse_digits(10) else fail Rejection.price) else fail Rejection.price,
     })
-    ["FEED" | "AD", ..] => fail Rejection.arguments
+    ["REMOVE", id] => :remove(parse_id(id))
+    ["FEED" | "AD" | "REMOVE", ..] => fail Rejection.arguments
     else => fail Rejection.unknown
   }
 }

@@ -67,8 +67,20 @@ fn Session.respond(
 
       "OK"
     }
-    :post(ad) => if @is_feed { post(ad) } else { fail Rejection.denied }
+    :post(ad) => {
+      @check_is_feed()
+      post(ad)
+    }
+    :remove(id) => {
+      @check_is_feed()
+      database.change(rules.no_caller(), (state, _) => state.remove(id))
+      "OK"
+    }
   }
+}
+
+fn Session.check_is_feed(self) {
+  if not @is_feed { fail Rejection.denied }
 }
 
 fn post(ad: Ad) -> Text {
