@@ -50,6 +50,8 @@ pub Market is saved_state.Stored {
 
 pub const database = saved_state.Database<Market>.new()
 
+pub fn Market.new() -> Market { Market {} }
+
 pub fn Market.last_number(self, model: Name) -> Number { @last_numbers.get(model) else 0 }
 
 // Gathers the latest ad from each of the sellers who have most recently posted within a scope.
