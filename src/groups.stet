@@ -1,4 +1,5 @@
 // Which ads another may be compared with.
+import server/store
 import ./ads { Ad, Listing }
 
 // Prices stop counting after this long.
@@ -43,14 +44,18 @@ pub type Group {
   pub readonly now: Moment,
   pub readonly peers: List<Listing> = [],
 }
+  claim @peers.size <= max_peers
   claim every peer in @peers {
     is_peer(@ad, @scope, peer.ad) and @now - peer.posted < 24h * 14
   }
 
   // Each seller counts at most once.
+  // allow(slow-guard): A group has at most `max_peers` peers.
   claim every i in 0..@peers.size {
     every j in 0..i { @peers[i].ad.seller != @peers[j].ad.seller }
   }
+
+pub Group is store.Row
 
 pub fn Group.new(ad: Ad, scope: Scope, now: Moment) -> Group { Group { ad, scope, now } }
 
@@ -58,7 +63,7 @@ pub fn Group.is_full(self) -> Bool { @peers.size >= max_peers }
 
 // Adds a listing if it belongs. Offer the newest first, so that each seller's latest price counts.
 pub fn Group.offer(edit self, other: Listing) {
-  if not is_recent(other, @now) or not is_peer(@ad, @scope, other.ad) { return }
+  if @is_full() or not is_recent(other, @now) or not is_peer(@ad, @scope, other.ad) { return }
   if @peers.any(peer => peer.ad.seller == other.ad.seller) { return }
   @peers.push(other)
 }

@@ -1,4 +1,5 @@
-// The saved state: the recent ads. Nothing here waits or reads the clock.
+// The saved state: the recent ads, and the bargains among them. Nothing here waits or reads the
+// clock.
 import server/saved_state
 import server/store
 import ./ads { Ad, Condition, Id, Listing, Name }
@@ -8,6 +9,9 @@ import ./verdicts { Verdict }
 
 // Gathering a group steps over each seller's older ads, so this bounds that work.
 const max_ads_per_seller_and_model = 200
+
+// How long a bargain waits for a buyer who's behind or disconnected.
+const bargain_lifetime: Duration = 24h
 
 // A model's ads are numbered from 1 as they arrive. That orders them even if the clock is set back.
 pub type Number = Int where it >= 0
@@ -39,6 +43,7 @@ EntryIndexes is store.Indexes<Id, Entry> {
 
 pub type Market {
   entries: store.Table<Id, Entry, store.InMemory, EntryIndexes> = store.Table(),
+  bargains: store.Table<(Name, Number), Frozen<Verdict>> = store.Table(),
   last_numbers: store.Table<Name, Number> = store.Table(),
 }
 
@@ -53,6 +58,8 @@ pub const database = saved_state.Database<Market>.new()
 pub fn Market.new() -> Market { Market {} }
 
 pub fn Market.last_number(self, model: Name) -> Number { @last_numbers.get(model) else 0 }
+
+// ## Judging
 
 // Gathers the latest ad from each of the sellers who have most recently posted within a scope.
 fn Market.group(self, ad: Ad, scope: Scope, now: Moment) -> Group {
@@ -92,6 +99,8 @@ fn Market.judge(self, ad: Ad, now: Moment) -> Verdict? {
   none
 }
 
+// ## Posting
+
 pub type Outcome = repeat | unranked | ranked(Verdict)
 
 // Judges and records an ad, in place of any with its id. Sending the same ad again changes nothing,
@@ -117,8 +126,31 @@ pub fn Market.post(edit self, listing: Listing) -> Outcome {
   @last_numbers.put(ad.model, number)
   @entries.insert(ad.id, Entry { listing, number })
   verdict = @judge(ad, now) else return :unranked
+  if verdict.is_in_cheapest(verdicts.max_percent) {
+    @bargains.insert((ad.model, number), Frozen.of(verdict))
+  }
+
   :ranked(verdict)
 }
 
-// Forgets an ad, if there is one with this id.
-pub fn Market.remove(edit self, id: Id) { @entries.remove(id) }
+// Forgets an ad, if there is one with this id. Buyers who haven't been sent it yet won't be.
+pub fn Market.remove(edit self, id: Id) {
+  entry = @entries.get(id) else return
+  @entries.remove(id)
+  @bargains.remove((entry.listing.ad.model, entry.number))
+}
+
+// ## Bargains
+
+// An ad that's cheap enough for some subscription, as it was judged when it arrived.
+pub data Bargain { number: Number, verdict: Frozen<Verdict> }
+
+pub fn Bargain.is_fresh(self, now: Moment) -> Bool { now - @verdict.group.now < bargain_lifetime }
+
+pub fn Market.next_bargain(self, model: Name, after: Number) -> Bargain? {
+  claim if result is some(bargain) { bargain.number > after }
+
+  later = @bargains.all().under(model).after((model, after))
+  ((_, number), verdict) = try later.limit(1).to_list().first()
+  Bargain { number, verdict }
+}

@@ -11,3 +11,4 @@ pub type Rejection =
   | city       // A city's name is malformed.
   | price      // A price isn't a whole number of naira in range.
   | quota      // The seller has too many recent ads for this model.
+  | after      // A subscription would start after an ad that hasn't arrived.

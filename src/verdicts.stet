@@ -1,4 +1,5 @@
 // Where an ad's price stands in its group.
+import server/store
 import ./ads { Naira }
 import ./groups { Group }
 
@@ -6,7 +7,8 @@ import ./groups { Group }
 pub const min_peers = 9
 
 // A share of the market, counted from the cheapest. A group is too small to tell a finer one.
-pub type Percent = Int where 5 <= it <= 50
+pub type Percent = Int where 5 <= it <= max_percent
+pub const max_percent = 50
 
 pub type Verdict {
   pub readonly group: Group,
@@ -21,6 +23,8 @@ pub type Verdict {
   // A price is implausible if at least half of the group asks more than double.
   claim @needs_caution
     == (2 * @group.peers.count(peer => peer.ad.price > 2 * @group.ad.price) >= @group.peers.size)
+
+pub Verdict is store.Row
 
 pub fn judge(take group: Group) -> Verdict? {
   claim (result is none) == (group.peers.size < 9)
