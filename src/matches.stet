@@ -1,0 +1,51 @@
+// The JSON in which a buyer is sent a bargain.
+import json { Json }
+import ./ads { Ad, Listing, Naira }
+import ./groups { Scope }
+import ./market { Bargain, Number }
+
+pub data Match is Json {
+  subscription: Int,
+  number: Number,
+  ad: Ad,
+  posted: Moment,
+  rank: Int,
+  out_of: Int,
+  median: Naira,
+  caution: Bool,
+  scope: Scope,
+  group: List<Listing>,
+}
+
+// SPEC.md's rules, as a buyer could check them from a match alone.
+spec fn Match.is_honest(self) -> Bool {
+  @group.size >= 9
+    and (every peer in @group { peer.ad.id != @ad.id and peer.ad.seller != @ad.seller })
+    and (every i in 0..@group.size {
+      every j in 0..i { @group[i].ad.seller != @group[j].ad.seller }
+    })
+    and @rank == 1 + @group.count(peer => peer.ad.price <= @ad.price)
+    and @out_of == @group.size + 1
+    and @caution == (2 * @group.count(peer => peer.ad.price > 2 * @ad.price) >= @group.size)
+}
+
+pub fn encode(subscription: Int, bargain: Bargain) -> Text {
+  claim json.try_decode<Match>(result) is some(sent)
+    and sent.is_honest()
+    and sent.ad == bargain.verdict.group.ad
+    and sent.group == bargain.verdict.group.peers
+
+  verdict = bargain.verdict
+  json.encode(Match {
+    subscription,
+    number: bargain.number,
+    ad: verdict.group.ad,
+    posted: verdict.group.now,
+    rank: verdict.rank,
+    out_of: verdict.out_of(),
+    median: verdict.median(),
+    caution: verdict.needs_caution,
+    scope: verdict.group.scope,
+    group: verdict.group.peers,
+  })
+}
