@@ -1,5 +1,10 @@
 // These tests run the real main on a simulated network, disk and clock.
-import server/scenarios { checkpoint, power_loss, send_sigterm, set_disk_fault, start, write_bytes }
+import json
+import tasks
+import server/scenarios {
+  checkpoint, power_loss, send_sigterm, set_disk_fault, start, wait, write_bytes,
+}
+import ./matches { Match }
 
 with scenarios
 
@@ -33,6 +38,25 @@ fn open_market() {
   for i in 1..=9 {
     expect send("feed", "AD a{i} s{i} firman used lagos {100 + 10 * i}") == "OK unranked"
   }
+}
+
+fn parse_matches(lines: [Str]) -> List<Match> {
+  lines.map(line => {
+    json.try_decode<Match>(line.trim_prefix("MATCH ")) else panic("not a match: {line}")
+  })
+}
+
+// Returns the matches that are waiting on the named connection.
+fn receive(connection: Str) -> List<Match> {
+  parse_matches(write_bytes(connection, "", 1s).bytes().utf8_lossy().lines())
+}
+
+// Subscribes to the cheapest fifth, and returns the ids of the bargains since the given number.
+fn catch_up(connection: Str, after: Int) -> List<Text> {
+  text = send(connection, "SUB firman * * 20 {after}")
+  lines = text.lines()
+  expect lines[0] == "OK 1 {after}"
+  parse_matches(lines[1..]).map(found => found.ad.id)
 }
 
 // ## The feed
@@ -88,6 +112,71 @@ test "an ad that can't be saved ends the connection, and can be sent again" {
   })
 }
 
+// ## Buyers
+
+test "a buyer is sent each bargain with its group, and a caution if it's too cheap" {
+  with_broker(() => {
+    expect send("buyer", "SUB firman used lagos 20") == "OK 1 0"
+    open_market()
+    expect receive("buyer") == []
+
+    _ = send("feed", "AD fair bola firman used lagos 115")
+    [fair] = receive("buyer") else panic("expected one match")
+    expect (fair.ad.id, fair.number, fair.rank, fair.out_of, fair.caution)
+      == ("fair", 10, 2, 10, false)
+    expect fair.group.map(peer => peer.ad.id) == List.filled_by(9, i => "a{9 - i}")
+
+    _ = send("feed", "AD dear chidi firman used lagos 150")
+    _ = send("feed", "AD scam dayo firman used lagos 20")
+    expect receive("buyer").map(found => (found.ad.id, found.caution)) == [("scam", true)]
+  })
+}
+
+test "each subscription gets its own match until it's ended" {
+  with_broker(() => {
+    open_market()
+    expect send("buyer", "SUB firman * * 20\nSUB firman * lagos 50") == "OK 1 9\nOK 2 9"
+    expect send("other", "UNSUB 1") == "ERR subscription"
+    _ = send("feed", "AD b bola firman used lagos 100")
+    expect receive("buyer").map(found => found.subscription) == [1, 2]
+
+    expect send("buyer", "UNSUB 1\nUNSUB 1") == "OK\nERR subscription"
+    _ = send("feed", "AD c chidi firman used lagos 99")
+    expect receive("buyer").map(found => found.subscription) == [2]
+  })
+}
+
+test "a connection has at most 50 subscriptions" {
+  with_broker(() => {
+    expect send("buyer", "SUB firman * * 20\n".repeat(51).trim_end())
+      .ends_with("OK 50 0\nERR quota")
+    expect send("buyer", "UNSUB 7\nSUB firman * * 20") == "OK\nOK 51 0"
+  })
+}
+
+test "a buyer who reconnects after a power failure gets just what they missed" {
+  with_broker(() => {
+    open_market()
+    _ = send("feed", "AD seen bola firman used lagos 100")
+    _ = send("feed", "AD missed chidi firman used lagos 99")
+    power_loss()
+    start([])
+    expect catch_up("buyer", 10) == ["missed"]
+  })
+}
+
+test "a silent subscriber stays connected, and other silent clients don't" {
+  with_broker(() => {
+    open_market()
+    expect send("buyer", "SUB firman * * 20") == "OK 1 9"
+    expect send("former", "SUB firman * * 20\nUNSUB 1") == "OK 1 9\nOK"
+    wait(1h, jumps: 10)
+    _ = send("feed", "AD b bola firman used lagos 100")
+    expect receive("buyer").size == 1
+    expect write_bytes("former", "", 1s).is_closed()
+  })
+}
+
 // ## Connections
 
 test "a bad argument leaves the connection open, but a line that's no command closes it" {
@@ -104,6 +193,7 @@ test "a bad argument leaves the connection open, but a line that's no command cl
 test "a shutdown doesn't wait for an idle client" {
   with_broker(() => {
     sign_in("feed")
+    expect send("buyer", "SUB firman * * 20") == "OK 1 0"
     since = checkpoint()
     send_sigterm()
     expect since.exit_codes() == [0]

@@ -1,8 +1,16 @@
 // Parses a line into a request. README.md describes the protocol.
 import ./ads { Ad, Condition, Id, Naira, Name }
+import ./market { Number }
 import ./rejection { Rejection }
+import ./subscriptions { Wish }
+import ./verdicts { Percent }
 
-pub type Request = sign_in(token: Text) | post(Ad) | remove(Id)
+pub type Request =
+  | sign_in(token: Text)
+  | post(Ad)
+  | remove(Id)
+  | subscribe(Wish, after: Number?)
+  | unsubscribe(Int)
 
 pub fn parse(line: [u8]) -> Request {
   text = line.utf8() else fail Rejection.unknown
@@ -14,12 +22,30 @@ pub fn parse(line: [u8]) -> Request {
       model: parse_model(model),
       condition: parse_condition(condition),
       city: parse_city(city),
-      price: Naira.of(price.parse_digits(10) else fail Rejection.price) else fail Rejection.price,
+      price: Naira.of(parse_number(price, :price)) else fail Rejection.price,
     })
     ["REMOVE", id] => :remove(parse_id(id))
-    ["FEED" | "AD" | "REMOVE", ..] => fail Rejection.arguments
+    ["SUB", model, condition, city, percent] =>
+      :subscribe(parse_wish(model, condition, city, percent), none)
+    ["SUB", model, condition, city, percent, after] =>
+      :subscribe(parse_wish(model, condition, city, percent), parse_number(after, :after))
+    ["UNSUB", id] => :unsubscribe(parse_number(id, :subscription))
+    ["FEED" | "AD" | "REMOVE" | "SUB" | "UNSUB", ..] => fail Rejection.arguments
     else => fail Rejection.unknown
   }
+}
+
+fn parse_wish(model: Str, condition: Str, city: Str, percent: Str) -> Wish {
+  Wish {
+    model: parse_model(model),
+    condition: if condition == "*" { none } else { parse_condition(condition) },
+    city: if city == "*" { none } else { parse_city(city) },
+    percent: Percent.of(parse_number(percent, :percent)) else fail Rejection.percent,
+  }
+}
+
+fn parse_number(word: Str, if_malformed: Rejection) -> Int {
+  word.parse_digits(10) else fail if_malformed
 }
 
 fn parse_id(word: Str) -> Id { Id.of(word) else fail Rejection.id }

@@ -9,6 +9,13 @@ test "an ad's model, condition and city are read in any case, and its ids exactl
   })
 }
 
+test "a subscription can leave the condition and the city open" {
+  anywhere = Wish { model: "firman", condition: none, city: none, percent: 5 }
+  expect parse("SUB Firman * * 5") == :subscribe(anywhere, none)
+  expect parse("SUB firman new Kano 50 7")
+    == :subscribe(Wish { ..anywhere, condition: :new, city: "kano", percent: 50 }, 7)
+}
+
 test "a bad line is rejected for the part that's wrong" {
   for (line, reason) in [
     ("", Rejection.unknown),
@@ -25,6 +32,12 @@ test "a bad line is rejected for the part that's wrong" {
     ("AD a s m new c 185,000", :price),
     ("AD a s m new c 1000000000001", :price),
     ("AD a s m new c 99999999999999999999999", :price),
+    ("SUB m * *", :arguments),
+    ("SUB * * * 20", :model),
+    ("SUB m * * 4", :percent),
+    ("SUB m * * 51", :percent),
+    ("SUB m * * 20 -1", :after),
+    ("UNSUB all", :subscription),
   ] {
     expect rejection_of(line) == reason
   }

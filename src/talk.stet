@@ -1,4 +1,5 @@
-// Handles one connection. A write gets its reply only once it's on disk.
+// Handles one connection. A write gets its reply only once it's on disk, and a buyer is sent only
+// what's on disk.
 import error
 import net
 import server/auth_throttle
@@ -7,27 +8,39 @@ import server/listener
 import server/rules
 import server/saved_state
 import ./ads { Ad, Listing }
-import ./market { database }
+import ./market { database, Number }
+import ./matches
 import ./protocol { Request }
 import ./rejection { Rejection }
+import ./subscriptions { Subscription, Wish }
 
 const max_line_size = 1_024
+const max_subscriptions = 50  // For each connection.
+
+// How many bargains a subscription looks at, before the connection's next request gets a turn.
+const bargains_per_turn = 16
 
 pub const options: listener.Options = listener.Options {
   idle_timeout: 5m,
+  read_timeout: 30s,
   request_read_timeout: 30s,
   shutdown_timeout: 4s,
   files_per_connection: 0,
+  memory_per_connection: 64 << 10,
 }
 
 // What one connection has asked for so far.
-type Session { is_feed: Bool = false }
+type Session {
+  is_feed: Bool = false,
+  subscriptions: Map<Int, Subscription> = Map(),
+  last_subscription_id: Int = 0,
+}
 
 pub fn handle_connection(edit connection: listener.Connection, feed_tokens: config.Tokens) {
   var session = Session {}
   loop {
-    connection.mark_idle()
-    line = connection.read_line(max_line_size)
+    session.send_matches(edit connection)
+    line = session.read_line_unless_behind(edit connection) else continue
     reply = session.respond(protocol.parse(line), connection.socket, feed_tokens) catch e {
       match e {
         // The client may be guessing tokens or speaking another protocol, so read no more from it.
@@ -46,6 +59,44 @@ pub fn handle_connection(edit connection: listener.Connection, feed_tokens: conf
     connection.send("{reply}\n")
   }
 }
+
+pub fn send_goodbye(socket: net.Conn, reason: listener.EndReason) {
+  match reason {
+    :full => _ = Net.write(socket, "ERR busy\n")
+    :too_long => _ = Net.write(socket, "ERR too_long\n")
+    :draining | :idle | :stopped(_) | :closed | :aborted => {}
+  }
+}
+
+// ## Matches
+
+fn Session.send_matches(edit self, edit connection: listener.Connection) {
+  for id, edit subscription in @subscriptions {
+    for _ in 0..bargains_per_turn {
+      // Sending may wait, and an ad may be removed meanwhile, so each step reads the market anew.
+      if not subscription.is_behind(database.state()) { break }
+      bargain = subscription.advance(database.state(), Clock.now()) else continue
+      connection.send("MATCH {matches.encode(id, bargain)}\n")
+    }
+  }
+}
+
+// Waits for the next request, but returns none as soon as a subscription has ads to look at.
+fn Session.read_line_unless_behind(self, edit connection: listener.Connection) -> List<u8>? {
+  // A feed or a subscriber may have nothing to say for days. TCP keepalive drops a dead one.
+  may_be_silent = @is_feed or not @subscriptions.is_empty()
+  connection.idle_timeout = if may_be_silent { forever } else { options.idle_timeout }
+  connection.mark_idle()
+
+  news = database.watch(state => @subscriptions.any((_, it) => it.is_behind(state))) catch failure {
+    Log.line("can't watch the market: {failure}")
+    fail listener.EndReason.aborted
+  }
+
+  connection.read_line_or(max_line_size, news.key, () => news.is_due())
+}
+
+// ## Requests
 
 fn Session.respond(
   edit self,
@@ -76,11 +127,24 @@ fn Session.respond(
       database.change(rules.no_caller(), (state, _) => state.remove(id))
       "OK"
     }
+    :subscribe(wish, after) => @subscribe(wish, after)
+    :unsubscribe(id) => {
+      if @subscriptions.swap_remove(id) is none { fail Rejection.subscription }
+      "OK"
+    }
   }
 }
 
 fn Session.check_is_feed(self) {
   if not @is_feed { fail Rejection.denied }
+}
+
+fn Session.subscribe(edit self, wish: Wish, after: Number?) -> Text {
+  if @subscriptions.size >= max_subscriptions { fail Rejection.quota }
+  subscription = Subscription(database.state(), wish, after)
+  @last_subscription_id += 1
+  @subscriptions[@last_subscription_id] = subscription
+  "OK {@last_subscription_id} {subscription.position}"
 }
 
 fn post(ad: Ad) -> Text {
@@ -94,13 +158,5 @@ fn post(ad: Ad) -> Text {
       caution = if verdict.needs_caution { " caution" } else { "" }
       "OK rank {verdict.rank} of {verdict.out_of()} {verdict.group.scope.name}{caution}"
     }
-  }
-}
-
-pub fn send_goodbye(socket: net.Conn, reason: listener.EndReason) {
-  match reason {
-    :full => _ = Net.write(socket, "ERR busy\n")
-    :too_long => _ = Net.write(socket, "ERR too_long\n")
-    :draining | :idle | :stopped(_) | :closed | :aborted => {}
   }
 }
