@@ -200,3 +200,68 @@ test "a shutdown doesn't wait for an idle client" {
     expect checkpoint().at - since.at < 1000
   })
 }
+
+// ## Races and failures
+
+test "when ads arrive at once, each is ranked against all those before it" {
+  with_broker(() => {
+    open_market()
+    expect send("buyer", "SUB firman * * 50") == "OK 1 9"
+    for i in 0..3 { sign_in("feed-{i}") }
+    replies = simulate(only: [], () => {
+      tasks.map_index(3, i => send("feed-{i}", "AD b{i} t{i} firman used lagos 100"))
+    })
+
+    expect replies.sorted()
+      == ["OK rank 1 of 10 city", "OK rank 2 of 11 city", "OK rank 3 of 12 city"]
+    expect receive("buyer").map(found => (found.number, found.rank)) == [(10, 1), (11, 2), (12, 3)]
+  })
+}
+
+test "a buyer who subscribes while two feeds post the same ad gets it once" {
+  with_broker(() => {
+    open_market()
+    sign_in("backup")
+    (first, second, early) = simulate(
+      only: [],
+      () => tasks.all(
+        () => send("feed", "AD b bola firman used lagos 100"),
+        () => send("backup", "AD b bola firman used lagos 100"),
+        () => catch_up("buyer", 9),
+      ),
+    )
+    expect [first, second].sorted() == ["OK rank 1 of 10 city", "OK repeat"]
+    expect early + receive("buyer").map(found => found.ad.id) == ["b"]
+  })
+}
+
+test "a buyer who stops reading delays nobody, and loses nothing" {
+  with_broker(() => {
+    open_market()
+    for buyer in ["slow", "quick"] { expect send(buyer, "SUB firman * * 50") == "OK 1 9" }
+
+    // Each ad undercuts the last, and together their matches overflow the slow buyer's socket.
+    for i in 0..80 {
+      expect send("feed", "AD b{i} t{i} firman used lagos {100 - i}").starts_with("OK rank 1 ")
+      expect receive("quick").map(found => found.number) == [10 + i]
+    }
+
+    expect receive("slow").map(found => found.number) == List.filled_by(80, i => 10 + i)
+  })
+}
+
+// This runs many times, with a crash, a power loss or a bad disk at each write in turn.
+test "whatever fails, a confirmed or announced ad is kept, and its retry makes no second match" {
+  with_broker(() => {
+    open_market()
+    expect send("buyer", "SUB firman * * 20") == "OK 1 9"
+    (reply, announced) = simulate(() => {
+      (send("feed", "AD b bola firman used lagos 100"), receive("buyer"))
+    })
+
+    sign_in("again")
+    retry = send("again", "AD b bola firman used lagos 100")
+    if reply.starts_with("OK") or not announced.is_empty() { expect retry == "OK repeat" }
+    expect catch_up("returning", 9) == ["b"]
+  })
+}
