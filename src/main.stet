@@ -6,6 +6,7 @@ import net
 import system
 import tasks
 import server/config
+import server/jobs
 import server/listener
 import server/saved_state
 import ./market { database }
@@ -16,6 +17,17 @@ data Options is cli.Cli {
   data: cli.File?,      // the folder that holds the recent ads (data by default)
 }
 
+fn remove_lapsed_rows() {
+  _ = tasks.all(
+    () => jobs.when_due(database, state => state.ad_lapses(), (state, _, id) => state.remove(id)),
+    () => jobs.when_due(
+      database,
+      state => state.bargain_lapses(),
+      (state, _, key) => state.drop_bargain(key),
+    ),
+  )
+}
+
 fn serve(address: net.Address, feed_tokens: config.Tokens) {
   has_listened = listener.serve(
     address.host,
@@ -24,6 +36,7 @@ fn serve(address: net.Address, feed_tokens: config.Tokens) {
     port => Console.line("listening on {address.line_with_port(port)}"),
     connection => talk.handle_connection(edit connection, feed_tokens),
     talk.send_goodbye,
+    background: remove_lapsed_rows,
   )
   if not has_listened { tasks.quit(1) }
 }

@@ -2,7 +2,7 @@
 import json
 import tasks
 import server/scenarios {
-  checkpoint, power_loss, send_sigterm, set_disk_fault, start, wait, write_bytes,
+  checkpoint, day, move_clock, power_loss, send_sigterm, set_disk_fault, start, wait, write_bytes,
 }
 import ./matches { Match }
 
@@ -174,6 +174,34 @@ test "a silent subscriber stays connected, and other silent clients don't" {
     _ = send("feed", "AD b bola firman used lagos 100")
     expect receive("buyer").size == 1
     expect write_bytes("former", "", 1s).is_closed()
+  })
+}
+
+// ## Lapsing
+
+// Only a row that's really gone stays gone when the clock is put back.
+fn visit_the_future(by: Duration) {
+  move_clock(by)
+  wait(1m)
+  move_clock(-by)
+}
+
+test "a bargain is dropped after a day, and an ad after 14" {
+  with_broker(() => {
+    open_market()
+    _ = send("feed", "AD b bola firman used lagos 100")
+    visit_the_future(23h)
+    expect catch_up("early", 0) == ["b"]
+
+    visit_the_future(day)
+    expect catch_up("late", 0) == []
+
+    visit_the_future(day * 13)
+    expect send("feed", "AD b bola firman used lagos 100") == "OK repeat"
+
+    visit_the_future(day * 14)
+    expect send("feed", "AD b bola firman used lagos 100") == "OK unranked"
+    expect send("next", "SUB firman * * 20") == "OK 1 11"
   })
 }
 

@@ -24,6 +24,7 @@ data EntryIndexes {
   country: store.Index<(Name, Text, Number)>,
   same_or_worse: store.Index<(Name, Text, Number)>,
   seller: store.Index<(Name, Id)>,
+  lapses: store.Due,
 }
 
 EntryIndexes is store.Indexes<Id, Entry> {
@@ -38,12 +39,26 @@ EntryIndexes is store.Indexes<Id, Entry> {
     }
 
     @seller.add((ad.model, ad.seller))
+    @lapses.add(entry.listing.posted + groups.recent)
+  }
+}
+
+pub type BargainKey = (Name, Number)
+
+data BargainIndexes { lapses: store.Due }
+
+BargainIndexes is store.Indexes<BargainKey, Frozen<Verdict>> {
+  fn add_keys(edit self, _key: BargainKey, verdict: Frozen<Verdict>) {
+    @lapses.add(verdict.group.now + bargain_lifetime)
   }
 }
 
 pub type Market {
   entries: store.Table<Id, Entry, store.InMemory, EntryIndexes> = store.Table(),
-  bargains: store.Table<(Name, Number), Frozen<Verdict>> = store.Table(),
+  bargains: store.Table<BargainKey, Frozen<Verdict>, store.InMemory, BargainIndexes> =
+    store.Table(),
+
+  // These outlast their ads, so that a number that a buyer has seen is never given out again.
   last_numbers: store.Table<Name, Number> = store.Table(),
 }
 
@@ -154,3 +169,12 @@ pub fn Market.next_bargain(self, model: Name, after: Number) -> Bargain? {
   ((_, number), verdict) = try later.limit(1).to_list().first()
   Bargain { number, verdict }
 }
+
+// ## Lapsing
+
+// These only free memory. Each use checks the time itself, so it doesn't matter if they run late.
+pub fn Market.ad_lapses(self) -> store.Times<Id> { @entries.times(it => it.lapses) }
+
+pub fn Market.bargain_lapses(self) -> store.Times<BargainKey> { @bargains.times(it => it.lapses) }
+
+pub fn Market.drop_bargain(edit self, key: BargainKey) { @bargains.remove(key) }
