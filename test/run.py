@@ -1,0 +1,131 @@
+#!/usr/bin/env python3
+"""Runs the built broker over real sockets, with the largest inputs and many buyers.
+
+PROGRAM is the broker's path and PORT is a free port. ADS and BUYERS raise the load.
+"""
+import json
+import os
+import random
+import socket
+import subprocess
+import time
+from concurrent.futures import ThreadPoolExecutor
+from contextlib import contextmanager
+
+PORT = int(os.environ["PORT"])
+ADS = int(os.environ.get("ADS", 3_000))
+BUYERS = int(os.environ.get("BUYERS", 200))
+TOKEN = os.urandom(16).hex()
+
+
+class Client:
+    def __init__(self):
+        self.socket = socket.create_connection(("127.0.0.1", PORT), timeout=120)
+        self.lines = self.socket.makefile()
+
+    def ask_all(self, requests):
+        replies = []
+        for at in range(0, len(requests), 100):
+            batch = requests[at : at + 100]
+            self.socket.sendall("".join(f"{request}\n" for request in batch).encode())
+            replies += [self.lines.readline().strip() for _ in batch]
+        return replies
+
+    def ask(self, request):
+        return self.ask_all([request])[0]
+
+    def next_match(self):
+        """Reads a match, and checks it against SPEC.md."""
+        match = json.loads(self.lines.readline().removeprefix("MATCH "))
+        ad, peers = match["ad"], [peer["ad"] for peer in match["group"]]
+        assert len(peers) >= 9
+        assert len({each["seller"] for each in peers + [ad]}) == len(peers) + 1 == match["out_of"]
+        assert all(peer["id"] != ad["id"] and peer["model"] == ad["model"] for peer in peers)
+        assert match["rank"] == 1 + sum(peer["price"] <= ad["price"] for peer in peers)
+        assert match["caution"] == (2 * ad["price"] < match["median"])
+        return match
+
+
+def feed():
+    client = Client()
+    assert client.ask(f"FEED {TOKEN}") == "OK"
+    return client
+
+
+@contextmanager
+def broker():
+    command = [os.environ["PROGRAM"], "--listen", f"127.0.0.1:{PORT}"]
+    environment = {**os.environ, "FEED_TOKENS": f"site:{TOKEN}"}
+    process = subprocess.Popen(command, env=environment, stdout=subprocess.PIPE)
+    try:
+        assert process.stdout.readline().startswith(b"listening on ")
+        yield process
+    finally:
+        process.kill()
+        process.wait()
+
+
+def post_together(ads, feeds=16):
+    with ThreadPoolExecutor(feeds) as pool:
+        shares = pool.map(lambda i: feed().ask_all(ads[i::feeds]), range(feeds))
+        assert all(reply.startswith("OK ") for share in shares for reply in share)
+
+
+def longest_match_reaches_every_buyer():
+    model, city = "m" * 64, "c" * 64
+    site = feed()
+    site.ask_all([f"AD {i:064} {i:064} {model} tokunbo {city} {10**12}" for i in range(29)])
+    buyers = [Client() for _ in range(BUYERS)]
+    assert all(buyer.ask(f"SUB {model} tokunbo {city} 5") == "OK 1 29" for buyer in buyers)
+
+    reply = site.ask(f"AD {'a' * 64} {'s' * 64} {model} tokunbo {city} {10**12 - 1}")
+    assert reply == "OK rank 1 of 30 city", reply
+    assert all(buyer.next_match()["number"] == 30 for buyer in buyers)
+
+
+def dealers_at_their_quota_count_once():
+    post_together([f"AD d{s}-{i} d{s} honda used kano 500" for s in range(9) for i in range(200)])
+    site = feed()
+    assert site.ask("AD one-more d0 honda used kano 500") == "ERR quota"
+    assert site.ask("AD cheap bola honda new lagos 400") == "OK rank 1 of 10 same_or_worse"
+
+
+def busy_day():
+    rng = random.Random(1)
+    post_together([
+        f"AD ad{i} seller{rng.randrange(ADS)} model{rng.randrange(ADS // 300)}"
+        f" {rng.choice(['new', 'tokunbo', 'used'])} city{rng.randrange(8)}"
+        f" {1_000 * rng.randrange(40, 300)}"
+        for i in range(ADS)
+    ])
+
+
+def catch_up():
+    """Returns a model's kept bargains, up to one that's posted to mark the end."""
+    assert feed().ask("AD last last model0 used city0 1").startswith("OK ")
+    buyer = Client()
+    assert buyer.ask("SUB model0 * * 50 0") == "OK 1 0"
+    matches = [buyer.next_match()]
+    while matches[-1]["ad"]["id"] != "last":
+        matches.append(buyer.next_match())
+    return matches
+
+
+def timed(step):
+    started = time.monotonic()
+    result = step()
+    print(f"{step.__name__}: {time.monotonic() - started:.2f} s", flush=True)
+    return result
+
+
+with broker():
+    timed(longest_match_reaches_every_buyer)
+    timed(dealers_at_their_quota_count_once)
+    timed(busy_day)
+    before_kill = timed(catch_up)
+    assert len(before_kill) > 50
+
+with broker() as restarted:
+    assert timed(catch_up) == before_kill
+    restarted.terminate()
+    assert restarted.wait(20) == 0
