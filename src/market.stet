@@ -172,7 +172,8 @@ pub fn Market.next_bargain(self, model: Name, after: Number) -> Bargain? {
 
 // ## Lapsing
 
-// These only free memory. Each use checks the time itself, so it doesn't matter if they run late.
+// Removing lapsed rows frees memory and sellers' quotas. It may run late, so groups and
+// subscriptions check the time themselves.
 pub fn Market.ad_lapses(self) -> store.Times<Id> { @entries.times(it => it.lapses) }
 
 pub fn Market.bargain_lapses(self) -> store.Times<BargainKey> { @bargains.times(it => it.lapses) }

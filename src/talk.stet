@@ -17,7 +17,7 @@ import ./subscriptions { Subscription, Wish }
 const max_line_size = 1_024
 const max_subscriptions = 50  // For each connection.
 
-// How many bargains a subscription looks at, before the connection's next request gets a turn.
+// How many bargains a subscription looks at, before the connection's next one gets a turn.
 const bargains_per_turn = 16
 
 pub const options: listener.Options = listener.Options {
