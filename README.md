@@ -26,7 +26,7 @@ The buyer gets `OK 1 0`, and then this, all on one line:
 There's no TLS, so keep the feed on a private network or behind a TLS proxy. Recent ads are held in memory and saved in the data folder. In one run, 200,000 ads posted within a minute took 480 MB.
 
 ## How an ad is judged
-Its **group** is the latest ad from each of up to 29 other sellers of the same model, from the last 14 days, newest first. The **scope** is the first of these that has 9 such sellers. If none has, the ad is unranked and nobody is sent it.
+Its **group** is one ad from each of up to 29 other sellers of the same model, from the last 14 days. It's filled from the first **scope** below, newest first. While it has fewer than 9 sellers, the next scope adds to it. If it still has, the ad is unranked and nobody is sent it.
 
 | Scope | Condition | Place |
 |-|-|-|
@@ -34,7 +34,7 @@ Its **group** is the latest ad from each of up to 29 other sellers of the same m
 | `country` | the same | anywhere |
 | `same_or_worse` | the same or worse | anywhere |
 
-Its **rank** is 1 plus the number in the group who ask the same or less, **out of** the group and itself. It's in the cheapest 20% if `rank / out_of` is at most 20%. It carries a **caution** if at least half of the group asks more than double, which is to say that it's under half of the **median**.
+Its **rank** is 1 plus the number in the group who ask the same or less, **out of** the group and itself. It's in the cheapest 20% if `rank / out_of` is at most 20%. It carries a **caution** if it's under half of the group's **median** price, or of the median among those in its own condition. Of two middle prices, the median is the higher.
 
 ## The protocol
 A request is a line of words, and gets one line back, in order. Matches come between the replies.
@@ -58,7 +58,7 @@ A refusal is `ERR` and a word: `arguments` for the wrong number of them, the nam
 ## What's proved
 For every ad that's ranked, whatever the market holds:
 - Its group has at least 9 sellers, each of them once, and neither the ad itself nor its seller.
-- The rank is exact for that group, and there's a caution exactly when at least half of the group asks more than double. These, and the point above, also hold of what a match's JSON reads back as.
+- The rank is exact for that group, and there's a caution exactly when more than double is asked by at least half of the group, or of those in it that share the ad's condition, if any do. These, and the point above, also hold of what a match's JSON reads back as.
 - Its group has only the same model, in no better condition, at prices that were under 14 days old.
 - If it's a bargain at any percent, most of its group, and five sellers at least, ask more.
 

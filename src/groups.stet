@@ -57,7 +57,19 @@ pub type Group {
 
 pub Group is store.Row
 
-pub fn Group.new(ad: Ad, scope: Scope, now: Moment) -> Group { Group { ad, scope, now } }
+pub fn Group.new(ad: Ad, now: Moment) -> Group { Group { ad, scope: :city, now } }
+
+// Moves to the next scope, and returns false if there's none. The peers so far stay, since they're
+// the closest, and would otherwise be crowded out by newer ones.
+pub fn Group.widen(edit self) -> Bool {
+  match @scope {
+    :city => @scope = :country
+    :country => @scope = :same_or_worse
+    :same_or_worse => return false
+  }
+
+  true
+}
 
 pub fn Group.is_full(self) -> Bool { @peers.size >= max_peers }
 

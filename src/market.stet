@@ -3,7 +3,7 @@
 import server/saved_state
 import server/store
 import ./ads { Ad, Condition, Id, Listing, Name }
-import ./groups { Group, Scope }
+import ./groups { Group }
 import ./rejection { Rejection }
 import ./verdicts { Verdict }
 
@@ -76,20 +76,18 @@ pub fn Market.last_number(self, model: Name) -> Number { @last_numbers.get(model
 
 // ## Judging
 
-// Gathers the latest ad from each of the sellers who have most recently posted within a scope.
-fn Market.group(self, ad: Ad, scope: Scope, now: Moment) -> Group {
-  claim result.ad == ad and result.scope == scope and result.now == now
+// Adds the latest ad from each of the sellers who have most recently posted in the group's scope.
+fn Market.gather(self, edit group: Group) {
+  claim group.ad == old group.ad and group.now == old group.now
 
-  var group = Group(ad, scope, now)
-  (model, condition) = (ad.model, ad.condition.name)
-  match scope {
-    :city => fill(edit group, @entries.all_by(it => it.city).under((model, condition, ad.city)))
+  Ad { model, city, .. } = group.ad
+  condition = group.ad.condition.name
+  match group.scope {
+    :city => fill(edit group, @entries.all_by(it => it.city).under((model, condition, city)))
     :country => fill(edit group, @entries.all_by(it => it.country).under((model, condition)))
     :same_or_worse =>
       fill(edit group, @entries.all_by(it => it.same_or_worse).under((model, condition)))
   }
-
-  group
 }
 
 fn fill<K: store.SavedKey>(
@@ -107,11 +105,11 @@ fn fill<K: store.SavedKey>(
 fn Market.judge(self, ad: Ad, now: Moment) -> Verdict? {
   claim if result is some(verdict) { verdict.group.ad == ad and verdict.group.now == now }
 
-  for scope in Scope.all {
-    if verdicts.judge(@group(ad, scope, now)) is some(verdict) { return verdict }
+  var group = Group(ad, now)
+  loop {
+    @gather(edit group)
+    if group.peers.size >= verdicts.min_peers or not group.widen() { return verdicts.judge(group) }
   }
-
-  none
 }
 
 // ## Posting

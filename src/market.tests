@@ -1,3 +1,4 @@
+import ./groups { Scope }
 import ./samples { generator, monday, on_monday }
 
 fn market_of(posted: [Ad]) -> Market {
@@ -6,8 +7,12 @@ fn market_of(posted: [Ad]) -> Market {
   market
 }
 
+// Returns what one scope gives by itself, with no peers from a narrower one.
 fn peer_ids(market: Market, ad: Ad, scope: Scope, now: Moment = monday) -> List<Text> {
-  market.group(ad, scope, now).peers.map(peer => peer.ad.id)
+  var group = Group(ad, now)
+  while group.scope != scope { expect group.widen() }
+  market.gather(edit group)
+  group.peers.map(peer => peer.ad.id)
 }
 
 // ## Groups
@@ -80,6 +85,15 @@ test "the comparison widens only as far as it has to" {
     some((:same_or_worse, 7, 10)),
     none,
   ]
+}
+
+test "used generators don't hide that a new one's price is implausible" {
+  market = market_of(sellers(3, 400, :new, "kano") + sellers(40, 200, :used, "lagos"))
+  for (price, needs_caution) in [(199, true), (200, false)] {
+    verdict = market.judge(generator("bola", price, :new), monday) else panic("it's ranked")
+    expect verdict.group.peers.count(peer => peer.ad.condition is :new) == 3
+    expect verdict.needs_caution == needs_caution
+  }
 }
 
 test "a used generator isn't a bargain for costing less than new ones" {

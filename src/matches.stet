@@ -3,6 +3,7 @@ import json { Json }
 import ./ads { Ad, Listing, Naira }
 import ./groups { Scope }
 import ./market { Bargain, Number }
+import ./verdicts
 
 pub data Match is Json {
   subscription: Int,
@@ -26,7 +27,7 @@ spec fn Match.is_honest(self) -> Bool {
     })
     and @rank == 1 + @group.count(peer => peer.ad.price <= @ad.price)
     and @out_of == @group.size + 1
-    and @caution == (2 * @group.count(peer => peer.ad.price > 2 * @ad.price) >= @group.size)
+    and @caution == verdicts.is_implausible(@ad, @group)
 }
 
 pub fn encode(subscription: Int, bargain: Bargain) -> Text {

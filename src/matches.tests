@@ -1,21 +1,18 @@
 import ./groups { Group }
 import ./samples { generator, monday, on_monday }
-import ./verdicts
 
 test "a match names the ad, its standing and each of its peers" {
-  var group = Group(generator("bola", 40), :country, monday + 1m)
+  var group = Group(generator("bola", 40), monday + 1m)
+  expect group.widen()
   for i in 1..=9 {
     group.offer(on_monday(generator("s{i}", 100 + i, city: "kano")))
   }
 
   verdict = verdicts.judge(group) else panic("nine peers are enough")
 
-  peers = List.filled_by(9, i => {
-    `{"ad":{"id":"s#","seller":"s#","model":"firman","condition":"used","city":"kano","price":10#},`.replace(
-      "#",
-      "{i + 1}",
-    ) + `"posted":"2027-01-15T08:00:00.000Z"}`
-  })
+  peer = `{"ad":{"id":"s#","seller":"s#","model":"firman","condition":"used","city":"kano",`
+    + `"price":10#},"posted":"2027-01-15T08:00:00.000Z"}`
+  peers = List.filled_by(9, i => peer.replace("#", "{i + 1}"))
 
   expect encode(2, Bargain { number: 10, verdict: Frozen.of(verdict) })
     == `{"subscription":2,"number":10,"ad":{"id":"bola","seller":"bola","model":"firman",`

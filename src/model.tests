@@ -13,8 +13,8 @@ fn is_no_better(other: Condition, than: Condition) -> Bool {
 
 // Returns the scope's name and the group, or none if even the widest has too few sellers.
 fn Model.group(self, ad: Ad, now: Moment) -> (Text, List<Listing>)? {
+  var latest_by_seller = Map<Text, Listing>()
   for scope in ["city", "country", "same_or_worse"] {
-    var latest_by_seller = Map<Text, Listing>()
     for listing in @oldest_first.reversed() {
       other = listing.ad
       if other.model != ad.model or other.id == ad.id or other.seller == ad.seller { continue }
@@ -59,7 +59,10 @@ fn post_to_both(edit market: Market, edit model: Model, ad: Ad, now: Moment) -> 
   expect (prices + [ad.price]).sorted().find_last_where(price => price == ad.price)
     == verdict.rank - 1
   expect verdict.median() == median
-  expect verdict.needs_caution == (2 * ad.price < median)
+  alike =
+    peers.filter(peer => peer.ad.condition == ad.condition).map(peer => peer.ad.price).sorted()
+  is_low_for_condition = alike.get(alike.size / 2) is some(middle) and 2 * ad.price < middle
+  expect verdict.needs_caution == (2 * ad.price < median or is_low_for_condition)
   if peers.size == 29 { "full" } else { scope }
 }
 

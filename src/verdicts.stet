@@ -1,6 +1,6 @@
 // Where an ad's price stands in its group.
 import server/store
-import ./ads { Naira }
+import ./ads { Ad, Listing, Naira }
 import ./groups { Group }
 
 // With fewer, there's no verdict, and so no bargain.
@@ -19,21 +19,37 @@ pub type Verdict {
 
   // A tie goes against the ad, or a price that everyone asks would be the cheapest of all.
   claim @rank == 1 + @group.peers.count(peer => peer.ad.price <= @group.ad.price)
-
-  // A price is implausible if at least half of the group asks more than double.
-  claim @needs_caution
-    == (2 * @group.peers.count(peer => peer.ad.price > 2 * @group.ad.price) >= @group.peers.size)
+  claim @needs_caution == is_implausible(@group.ad, @group.peers)
 
 pub Verdict is store.Row
+
+// The peers in the ad's own condition are also asked by themselves, since the low prices of worse
+// ones could hide a price that's absurd for a new item.
+pub fn is_implausible(ad: Ad, peers: [Listing]) -> Bool {
+  spec dearer = peers.count(peer => peer.ad.price > 2 * ad.price)
+  spec alike = peers.count(peer => peer.ad.condition == ad.condition)
+  spec alike_and_dearer =
+    peers.count(peer => peer.ad.condition == ad.condition and peer.ad.price > 2 * ad.price)
+  claim result
+    == ((dearer > 0 and 2 * dearer >= peers.size)
+      or (alike_and_dearer > 0 and 2 * alike_and_dearer >= alike))
+
+  half_ask_over_double(ad.price, peers, _ => true)
+    or half_ask_over_double(ad.price, peers, other => other.condition == ad.condition)
+}
+
+fn half_ask_over_double(price: Naira, peers: [Listing], is_asked: fn(Ad) -> Bool) -> Bool {
+  dearer = peers.count(peer => is_asked(peer.ad) and peer.ad.price > 2 * price)
+  dearer > 0 and 2 * dearer >= peers.count(peer => is_asked(peer.ad))
+}
 
 pub fn judge(take group: Group) -> Verdict? {
   claim (result is none) == (group.peers.size < 9)
   claim if result is some(verdict) { verdict.group == group }
 
   if group.peers.size < min_peers { return none }
-  price = group.ad.price
-  rank = 1 + group.peers.count(peer => peer.ad.price <= price)
-  needs_caution = 2 * group.peers.count(peer => peer.ad.price > 2 * price) >= group.peers.size
+  rank = 1 + group.peers.count(peer => peer.ad.price <= group.ad.price)
+  needs_caution = is_implausible(group.ad, group.peers)
   Verdict { group, rank, needs_caution }
 }
 

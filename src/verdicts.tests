@@ -1,7 +1,7 @@
 import ./samples { generator, monday, on_monday }
 
 fn try_judge(price: Naira, others: [Naira]) -> Verdict? {
-  var group = Group(generator("bola", price), :city, monday)
+  var group = Group(generator("bola", price), monday)
   for i, other in others { group.offer(on_monday(generator("s{i}", other))) }
   judge(group)
 }

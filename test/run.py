@@ -7,6 +7,7 @@ import json
 import os
 import random
 import socket
+import statistics
 import subprocess
 import time
 from concurrent.futures import ThreadPoolExecutor
@@ -42,7 +43,9 @@ class Client:
         assert len({each["seller"] for each in peers + [ad]}) == len(peers) + 1 == match["out_of"]
         assert all(peer["id"] != ad["id"] and peer["model"] == ad["model"] for peer in peers)
         assert match["rank"] == 1 + sum(peer["price"] <= ad["price"] for peer in peers)
-        assert match["caution"] == (2 * ad["price"] < match["median"])
+        alike = [peer["price"] for peer in peers if peer["condition"] == ad["condition"]]
+        usual = max(match["median"], statistics.median_high(alike or [0]))
+        assert match["caution"] == (2 * ad["price"] < usual)
         return match
 
 
