@@ -3,6 +3,7 @@ import json
 import tasks
 import server/scenarios {
   checkpoint, day, move_clock, power_loss, send_sigterm, set_disk_fault, start, wait, write_bytes,
+  write_bytes_until,
 }
 import ./matches { Match }
 
@@ -21,6 +22,17 @@ fn with_broker(scenario: fn()) {
 // Sends a line on the named connection, which stays open, and returns whatever comes back.
 fn send(connection: Str, line: Str) -> Text {
   write_bytes(connection, "{line}\n", 10s).bytes().utf8_lossy().trim_end()
+}
+
+// Sends many lines at once. Their replies come in batches, so this reads on until it has them all.
+fn send_all(connection: Str, lines: [Text]) -> List<Text> {
+  reply = write_bytes_until(connection, "{lines.join("\n")}\n", 10s, so_far => {
+    so_far.bytes().count(byte => byte == '\n') == lines.size
+  })
+
+  text = reply.bytes().utf8_lossy()
+  expect text.lines().size == lines.size
+  text.lines().map(line => copy line)
 }
 
 // Sends a line that should end the connection, and returns the broker's last words.
@@ -86,6 +98,26 @@ test "a removed ad stops counting, and only the feed can remove one" {
     for id in ["a1", "a1", "never-seen"] { expect send("feed", "REMOVE {id}") == "OK" }
     expect send("feed", "AD b bola firman used lagos 125") == "OK unranked"
     expect send("feed", "AD c chidi firman used lagos 126") == "OK rank 3 of 10 city"
+  })
+}
+
+test "an edit that's refused for the quota leaves the ad and its bargain as they were" {
+  with_broker(() => {
+    open_market()
+    expect send("feed", "AD b bola firman used lagos 100") == "OK rank 1 of 10 city"
+    hondas = List.filled_by(200, i => "AD h{i} bola honda used lagos 500")
+    expect send_all("feed", hondas).all(reply => reply == "OK unranked")
+
+    expect send("feed", "AD b bola honda used lagos 100") == "ERR quota"
+    expect catch_up("buyer", 0) == ["b"]
+    expect send("feed", "AD b bola firman used lagos 100") == "OK repeat"
+
+    power_loss()
+    start([])
+    sign_in("after")
+    expect catch_up("returning", 0) == ["b"]
+    expect send("after", "AD b bola firman used lagos 100") == "OK repeat"
+    expect send("after", "SUB honda * * 20") == "OK 1 200"
   })
 }
 

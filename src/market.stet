@@ -116,9 +116,19 @@ fn Market.judge(self, ad: Ad, now: Moment) -> Verdict? {
 
 pub type Outcome = repeat | unranked | ranked(Verdict)
 
+// An edit takes up no more of the quota, unless it moves the ad to another seller or model.
+fn Market.has_room_for(self, ad: Ad) -> Bool {
+  is_counted = @entries.get(ad.id) is some(known)
+    and known.listing.ad.model == ad.model
+    and known.listing.ad.seller == ad.seller
+  is_counted
+    or @entries.count_by(it => it.seller, (ad.model, ad.seller)) < max_ads_per_seller_and_model
+}
+
 // Judges and records an ad, in place of any with its id. Sending the same ad again changes nothing,
-// so a feed can safely retry. If this fails, discard the market, as a change to the store does.
+// so a feed can safely retry.
 pub fn Market.post(edit self, listing: Listing) -> Outcome {
+  claim if fails or result is :repeat { identical(self, old self) }
   claim if succeeds and result is :ranked(verdict) {
     verdict.group.ad == listing.ad and verdict.group.now == listing.posted
   }
@@ -130,11 +140,9 @@ pub fn Market.post(edit self, listing: Listing) -> Outcome {
     return :repeat
   }
 
-  @remove(ad.id)
-  if @entries.count_by(it => it.seller, (ad.model, ad.seller)) >= max_ads_per_seller_and_model {
-    fail Rejection.quota
-  }
+  if not @has_room_for(ad) { fail Rejection.quota }
 
+  @remove(ad.id)
   number = @last_number(ad.model) + 1
   @last_numbers.put(ad.model, number)
   @entries.insert(ad.id, Entry { listing, number })

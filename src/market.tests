@@ -129,6 +129,17 @@ test "a seller at the quota can still edit an ad, and sell another model" {
   expect market.post(on_monday(Ad { ..ad, model: "honda" })) is :unranked
 }
 
+test "an ad can't be edited into a full quota, and stays as it was" {
+  full = generator("dealer", 100)
+  moved = each(Ad { ..full, model: "honda" }, Ad { ..full, seller: "bola" })
+  var market = market_of(List.filled_by(200, i => Ad { ..full, id: "a{i}" }) + [moved])
+  expect market.post(on_monday(full)) fails :quota
+  expect market.post(on_monday(moved)) is :repeat
+
+  market.remove("a7")
+  expect market.post(on_monday(full)) is :unranked
+}
+
 test "when a seller's latest ad is removed, their earlier one counts again" {
   var market = market_of([generator("ade", 100), Ad { ..generator("ade", 120), id: "later" }])
   market.remove("later")
