@@ -1,5 +1,6 @@
 // These tests run the real main on a simulated network, disk and clock.
 import json
+import net
 import tasks
 import server/scenarios {
   checkpoint, day, move_clock, power_loss, send_sigterm, set_disk_fault, start, wait, write_bytes,
@@ -164,6 +165,19 @@ test "a buyer is sent each bargain with its group, and a caution if it's too che
   })
 }
 
+test "an ad at exactly 50% reaches a buyer, and one just past it doesn't" {
+  with_broker(() => {
+    open_market()
+    expect send("half", "SUB firman * * 50") == "OK 1 9"
+    expect send("under-half", "SUB firman * * 49") == "OK 1 9"
+    expect send("feed", "AD fifth bola firman used lagos 149") == "OK rank 5 of 10 city"
+    expect send("feed", "AD sixth bola firman used lagos 150") == "OK rank 6 of 10 city"
+    expect receive("half").map(found => (found.ad.id, found.rank, found.out_of))
+      == [("fifth", 5, 10)]
+    expect receive("under-half") == []
+  })
+}
+
 test "each subscription gets its own match until it's ended" {
   with_broker(() => {
     open_market()
@@ -250,6 +264,24 @@ test "a bad argument leaves the connection open, but a line that's no command cl
   })
 }
 
+test "an address that has guessed 30 tokens is told to try later, but the site still gets in" {
+  with_broker(() => {
+    // A scene's clients are local, and only public addresses are throttled. The broker asks for a
+    // client's address several times, so this leaves answers to spare.
+    for _ in 0..200 {
+      Net.peer_key.answer_next(net.PeerKey { network: 7, subnet: 7, is_public: true })
+    }
+
+    replies = tasks.map_index(32, i => send_last("guesser-{i}", "FEED guess{i}\nREMOVE a"))
+    expect replies.count(reply => reply == "ERR denied") == 30
+    expect replies.count(reply => reply == "ERR busy") == 2
+    sign_in("feed")
+
+    wait(2s)
+    expect send_last("patient", "FEED guess") == "ERR denied"
+  })
+}
+
 test "a shutdown doesn't wait for an idle client" {
   with_broker(() => {
     sign_in("feed")
@@ -307,6 +339,29 @@ test "a buyer who stops reading delays nobody, and loses nothing" {
     }
 
     expect receive("slow").map(found => found.number) == List.filled_by(80, i => 10 + i)
+  })
+}
+
+test "a buyer who's cut off for reading nothing resumes with nothing lost or doubled" {
+  with_broker(() => {
+    open_market()
+    for buyer in ["paused", "stalled"] { expect send(buyer, "SUB firman * * 50") == "OK 1 9" }
+    ads = List.filled_by(80, i => "AD b{i} t{i} firman used lagos {100 - i}")
+    _ = send_all("feed", ads[..3])
+    expect receive("stalled").map(found => found.number) == [10, 11, 12]
+    _ = send_all("feed", ads[3..])
+
+    wait(50s)
+    expect receive("paused").map(found => found.number) == List.filled_by(80, i => 10 + i)
+
+    // The connection is reset, which loses the matches that the broker had already written to it.
+    wait(15s)
+    remains = write_bytes("stalled", "", 1s)
+    expect remains.is_closed() and remains.bytes().is_empty()
+
+    _ = send("feed", "AD later bola firman used lagos 1")
+    expect catch_up("resumed", 12) == List.filled_by(77, i => "b{3 + i}") + ["later"]
+    expect receive("resumed") == []
   })
 }
 

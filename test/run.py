@@ -6,6 +6,7 @@ PROGRAM is the broker's path and PORT is a free port. ADS and BUYERS raise the l
 import json
 import os
 import random
+import resource
 import socket
 import statistics
 import subprocess
@@ -16,6 +17,7 @@ from contextlib import contextmanager
 PORT = int(os.environ["PORT"])
 ADS = int(os.environ.get("ADS", 3_000))
 BUYERS = int(os.environ.get("BUYERS", 200))
+FEW_FILES = 200
 TOKEN = os.urandom(16).hex()
 
 
@@ -56,10 +58,16 @@ def feed():
 
 
 @contextmanager
-def broker():
+def broker(max_files=None):
+    def limit_files():
+        if max_files:
+            resource.setrlimit(resource.RLIMIT_NOFILE, (max_files, max_files))
+
     command = [os.environ["PROGRAM"], "--listen", f"127.0.0.1:{PORT}"]
     environment = {**os.environ, "FEED_TOKENS": f"site:{TOKEN}"}
-    process = subprocess.Popen(command, env=environment, stdout=subprocess.PIPE)
+    process = subprocess.Popen(
+        command, env=environment, stdout=subprocess.PIPE, preexec_fn=limit_files
+    )
     try:
         assert process.stdout.readline().startswith(b"listening on ")
         yield process
@@ -114,6 +122,30 @@ def catch_up():
     return matches
 
 
+def full_broker_turns_away_only_newcomers():
+    site, buyers = feed(), []
+    for _ in range(FEW_FILES):
+        newcomer = Client()
+        reply = newcomer.ask("SUB honda * * 20")
+        if not reply.startswith("OK "):
+            break
+        buyers.append(newcomer)
+    assert reply == "ERR busy", reply
+    assert newcomer.lines.readline() == ""
+    assert len(buyers) > FEW_FILES // 2
+
+    assert site.ask("AD while-full chidi honda used kano 300") == "OK rank 1 of 10 city"
+    assert all(buyer.next_match()["ad"]["id"] == "while-full" for buyer in buyers)
+
+    # The broker closes this connection, which makes room for another.
+    assert buyers[0].ask("BYE") == "ERR unknown"
+    buyers[0].socket.shutdown(socket.SHUT_RDWR)
+    deadline = time.monotonic() + 20
+    while (reply := Client().ask("SUB honda * * 20")) == "ERR busy" and time.monotonic() < deadline:
+        time.sleep(0.1)
+    assert reply.startswith("OK 1 "), reply
+
+
 def timed(step):
     started = time.monotonic()
     result = step()
@@ -132,3 +164,6 @@ with broker() as restarted:
     assert timed(catch_up) == before_kill
     restarted.terminate()
     assert restarted.wait(20) == 0
+
+with broker(max_files=FEW_FILES):
+    timed(full_broker_turns_away_only_newcomers)
