@@ -28,12 +28,29 @@ spec fn Match.is_honest(self) -> Bool {
     and @rank == 1 + @group.count(peer => peer.ad.price <= @ad.price)
     and @out_of == @group.size + 1
     and @caution == verdicts.is_implausible(@ad, @group)
+    and verdicts.is_median(@median, @group)
+    and (@caution or 2 * @ad.price >= @median)
+    and (every peer in @group { @is_like(peer.ad) and @posted - peer.posted < 336h })
+}
+
+// Whether another ad is as close to this one as the scope says.
+spec fn Match.is_like(self, other: Ad) -> Bool {
+  other.model == @ad.model and match @scope {
+    :city => other.condition == @ad.condition and other.city == @ad.city
+    :country => other.condition == @ad.condition
+    :same_or_worse =>
+      other.condition == @ad.condition or @ad.condition is :new or other.condition is :used
+  }
 }
 
 pub fn encode(subscription: Int, bargain: Bargain) -> Text {
   claim json.try_decode<Match>(result) is some(sent)
     and sent.is_honest()
+    and sent.subscription == subscription
+    and sent.number == bargain.number
     and sent.ad == bargain.verdict.group.ad
+    and sent.posted == bargain.verdict.group.now
+    and sent.scope == bargain.verdict.group.scope
     and sent.group == bargain.verdict.group.peers
 
   verdict = bargain.verdict

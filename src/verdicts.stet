@@ -56,9 +56,22 @@ pub fn judge(take group: Group) -> Verdict? {
 // The number of prices that the rank is among, which are the group's and the ad's own.
 pub fn Verdict.out_of(self) -> Int { @group.peers.size + 1 }
 
+// At most half ask less than the median, and over half ask no more, which only one price can meet.
+pub spec fn is_median(price: Int, peers: [Listing]) -> Bool {
+  2 * peers.count(peer => peer.ad.price < price) <= peers.size
+    and 2 * peers.count(peer => peer.ad.price <= price) > peers.size
+}
+
 // The group's middle price, or the higher of its two middle ones.
 pub fn Verdict.median(self) -> Naira {
+  claim is_median(result, @group.peers)
+
+  // The median that a buyer is shown never makes a price look absurd without a caution.
+  claim if 2 * @group.ad.price < result { @needs_caution }
+
   prices = @group.peers.map(peer => peer.ad.price).sorted()
+  proof middle_is_median(@group.peers, prices)
+  proof half_ask_more(@group.peers, prices[prices.size / 2], 2 * @group.ad.price)
   prices[prices.size / 2]
 }
 
@@ -71,4 +84,32 @@ pub fn Verdict.is_in_cheapest(self, percent: Percent) -> Bool {
   claim if result { 2 * dearer > @group.peers.size and dearer >= 5 }
 
   100 * @rank <= percent * @out_of()
+}
+
+// ## Lemmas
+
+proof fn middle_is_median(peers: [Listing], prices: [Naira]) {
+  require peers.size > 0, prices.is_sorted()
+  require is_permutation(prices, peers.map(peer => peer.ad.price))
+  claim is_median(prices[prices.size / 2], peers)
+
+  at = prices.size / 2
+  median = prices[at]
+  prove prices[at..].count(price => price < median) == 0
+  prove prices[..at + 1].count(price => price <= median) == at + 1
+  count_join(prices[..at], prices[at..], price => price < median)
+  count_join(prices[..at + 1], prices[at + 1..], price => price <= median)
+  prove peers.count(peer => peer.ad.price < median) == prices.count(price => price < median)
+  prove peers.count(peer => peer.ad.price <= median) == prices.count(price => price <= median)
+}
+
+proof fn half_ask_more(peers: [Listing], median: Int, than: Int) {
+  require is_median(median, peers)
+  claim if than < median { 2 * peers.count(peer => peer.ad.price > than) >= peers.size }
+
+  counts_overlap(peers, peer => peer.ad.price >= median, peer => peer.ad.price <= than)
+  prove peers.count(peer => peer.ad.price >= median) + peers.count(peer => peer.ad.price < median)
+    == peers.size
+  prove peers.count(peer => peer.ad.price > than) + peers.count(peer => peer.ad.price <= than)
+    == peers.size
 }
