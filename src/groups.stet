@@ -37,6 +37,19 @@ pub fn is_peer(ad: Ad, scope: Scope, other: Ad) -> Bool {
   other.id != ad.id and other.seller != ad.seller and scope.covers(ad, other)
 }
 
+// The listings that README.md says an ad is compared with. Claims use this and not `is_peer`, so
+// that a slip in that can't excuse itself.
+pub spec fn is_eligible(ad: Ad, scope: Scope, now: Moment, listing: Listing) -> Bool {
+  other = listing.ad
+  if other.id == ad.id or other.seller == ad.seller or other.model != ad.model { return false }
+  now - listing.posted < 336h and match scope {
+    :city => other.condition == ad.condition and other.city == ad.city
+    :country => other.condition == ad.condition
+    :same_or_worse =>
+      other.condition == ad.condition or ad.condition is :new or other.condition is :used
+  }
+}
+
 // The ads that one ad is compared with, which may be too few to judge it by.
 pub type Group {
   pub readonly ad: Ad,
@@ -73,8 +86,21 @@ pub fn Group.widen(edit self) -> Bool {
 
 pub fn Group.is_full(self) -> Bool { @peers.size >= max_peers }
 
+// Whether offering this listing would be of no use, since it's ineligible or its seller is counted.
+pub spec fn Group.accounts_for(self, listing: Listing) -> Bool {
+  not is_eligible(@ad, @scope, @now, listing)
+    or any peer in @peers { peer.ad.seller == listing.ad.seller }
+}
+
 // Adds a listing if it belongs. Offer the newest first, so that each seller's latest price counts.
 pub fn Group.offer(edit self, other: Listing) {
+  claim @ad == old @ad and @scope == old @scope and @now == old @now
+  claim if old @peers.size >= 29 or (old self).accounts_for(other) {
+    @peers == old @peers
+  } else {
+    @peers == old @peers + [other]
+  }
+
   if @is_full() or not is_recent(other, @now) or not is_peer(@ad, @scope, other.ad) { return }
   if @peers.any(peer => peer.ad.seller == other.ad.seller) { return }
   @peers.push(other)

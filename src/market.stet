@@ -1,9 +1,11 @@
 // The saved state: the recent ads, and the bargains among them. Nothing here waits or reads the
 // clock.
+part market_terms
+
 import server/saved_state
 import server/store
 import ./ads { Ad, Condition, Id, Listing, Name }
-import ./groups { Group }
+import ./groups { Group, Scope }
 import ./rejection { Rejection }
 import ./verdicts { Verdict }
 
@@ -18,11 +20,14 @@ pub type Number = Int where it >= 0
 
 data Entry { listing: Listing, number: Number }
 
-// The first three serve the three scopes. Each starts with a model and the name of a condition.
+// The first four serve the scopes, and list a model's ads in order of arrival. A Text is the name
+// of a condition. Give an ad at most one key in each, or a proof can't tell which ads a walk
+// reaches.
 data EntryIndexes {
   city: store.Index<(Name, Text, Name, Number)>,
   country: store.Index<(Name, Text, Number)>,
-  same_or_worse: store.Index<(Name, Text, Number)>,
+  new_or_worse: store.Index<(Name, Number)>,
+  tokunbo_or_worse: store.Index<(Name, Number)>,
   seller: store.Index<(Name, Id)>,
   lapses: store.Due,
 }
@@ -32,12 +37,8 @@ EntryIndexes is store.Indexes<Id, Entry> {
     ad = entry.listing.ad
     @city.add((ad.model, ad.condition.name, ad.city, entry.number))
     @country.add((ad.model, ad.condition.name, entry.number))
-    for condition in Condition.all {
-      if ad.condition.grade <= condition.grade {
-        @same_or_worse.add((ad.model, condition.name, entry.number))
-      }
-    }
-
+    @new_or_worse.add((ad.model, entry.number))
+    if ad.condition is not :new { @tokunbo_or_worse.add((ad.model, entry.number)) }
     @seller.add((ad.model, ad.seller))
     @lapses.add(entry.listing.posted + groups.recent)
   }
@@ -78,15 +79,18 @@ pub fn Market.last_number(self, model: Name) -> Number { @last_numbers.get(model
 
 // Adds the latest ad from each of the sellers who have most recently posted in the group's scope.
 fn Market.gather(self, edit group: Group) {
-  claim group.ad == old group.ad and group.now == old group.now
+  claim group.ad == old group.ad and group.now == old group.now and group.scope == old group.scope
+  claim @is_gathered(group)
 
   Ad { model, city, .. } = group.ad
   condition = group.ad.condition.name
-  match group.scope {
-    :city => fill(edit group, @entries.all_by(it => it.city).under((model, condition, city)))
-    :country => fill(edit group, @entries.all_by(it => it.country).under((model, condition)))
-    :same_or_worse =>
-      fill(edit group, @entries.all_by(it => it.same_or_worse).under((model, condition)))
+  match (group.scope, group.ad.condition) {
+    (:city, _) => fill(edit group, @entries.all_by(it => it.city).under((model, condition, city)))
+    (:country, _) | (:same_or_worse, :used) =>
+      fill(edit group, @entries.all_by(it => it.country).under((model, condition)))
+    (:same_or_worse, :tokunbo) =>
+      fill(edit group, @entries.all_by(it => it.tokunbo_or_worse).under(model))
+    (:same_or_worse, :new) => fill(edit group, @entries.all_by(it => it.new_or_worse).under(model))
   }
 }
 
@@ -94,7 +98,23 @@ fn fill<K: store.SavedKey>(
   edit group: Group,
   take oldest_first: store.Iter<Id, Entry, store.InMemory, store.ByIndex<K>>,
 ) {
+  // The walk is a whole one, by an index, so it reaches each of `plan.rows`.
+  proved require not oldest_first.has_started and not oldest_first.plan.is_limited
+  proved require oldest_first.plan.entries is not none
+
+  claim group.ad == old group.ad and group.now == old group.now and group.scope == old group.scope
+  claim group.is_full() or every id: Id {
+    if (old oldest_first).plan.rows.get(id) is some(entry) { group.accounts_for(entry.listing) }
+  }
+
+  spec rows = oldest_first.plan.rows
   for row in oldest_first.reversed() {
+    invariant every id: Id {
+      if rows.get(id) is some(entry) {
+        _rest.rows_left().has(id) or group.accounts_for(entry.listing)
+      }
+    }
+
     group.offer(row.value().listing)
     if group.is_full() { break }
   }
@@ -103,11 +123,14 @@ fn fill<K: store.SavedKey>(
 // Judges an ad in the narrowest scope that has enough sellers, whether or not a wider one would
 // flatter it.
 fn Market.judge(self, ad: Ad, now: Moment) -> Verdict? {
-  claim if result is some(verdict) { verdict.group.ad == ad and verdict.group.now == now }
+  claim @is_judged(ad, now, result)
 
   var group = Group(ad, now)
   loop {
+    invariant group.ad == ad and group.now == now and @is_narrowest(ad, group.scope, now)
+
     @gather(edit group)
+    proof if group.peers.size < 9 { too_few_sellers(self, group) }
     if group.peers.size >= verdicts.min_peers or not group.widen() { return verdicts.judge(group) }
   }
 }
@@ -130,7 +153,11 @@ fn Market.has_room_for(self, ad: Ad) -> Bool {
 pub fn Market.post(edit self, listing: Listing) -> Outcome {
   claim if fails or result is :repeat { identical(self, old self) }
   claim if succeeds and result is :ranked(verdict) {
-    verdict.group.ad == listing.ad and verdict.group.now == listing.posted
+    (old self).is_judged(listing.ad, listing.posted, verdict)
+  }
+
+  claim if succeeds and result is :unranked {
+    (old self).is_judged(listing.ad, listing.posted, none)
   }
 
   Listing { ad, posted: now } = listing
@@ -142,11 +169,12 @@ pub fn Market.post(edit self, listing: Listing) -> Outcome {
 
   if not @has_room_for(ad) { fail Rejection.quota }
 
+  judged = @judge(ad, now)
   @remove(ad.id)
   number = @last_number(ad.model) + 1
   @last_numbers.put(ad.model, number)
   @entries.insert(ad.id, Entry { listing, number })
-  verdict = @judge(ad, now) else return :unranked
+  verdict = take judged else return :unranked
   if verdict.is_in_cheapest(verdicts.max_percent) {
     @bargains.insert((ad.model, number), Frozen.of(verdict))
   }
