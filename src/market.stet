@@ -66,7 +66,11 @@ pub type Market {
 pub Market is store.Tables
 
 pub Market is saved_state.Stored {
-  fn rules(_before: Market, _after: Market, edit _tx: saved_state.Tx) {}
+  // These are proved for every change, whether a request or a job makes it, and never run.
+  fn rules(before: Market, after: Market, edit _tx: saved_state.Tx) {
+    proved require if before.is_valid() { after.is_valid() }
+    proved require after.follows(before)
+  }
 }
 
 pub const database = saved_state.Database<Market>.new()
@@ -81,6 +85,7 @@ pub fn Market.last_number(self, model: Name) -> Number { @last_numbers.get(model
 fn Market.gather(self, edit group: Group) {
   claim group.ad == old group.ad and group.now == old group.now and group.scope == old group.scope
   claim @is_gathered(group)
+  claim if @lists_peers(old group) { @lists_peers(group) }
 
   Ad { model, city, .. } = group.ad
   condition = group.ad.condition.name
@@ -102,12 +107,17 @@ fn fill<K: store.SavedKey>(
   proved require not oldest_first.has_started and not oldest_first.plan.is_limited
   proved require oldest_first.plan.entries is not none
 
+  spec rows = (old oldest_first).plan.rows
   claim group.ad == old group.ad and group.now == old group.now and group.scope == old group.scope
   claim group.is_full() or every id: Id {
-    if (old oldest_first).plan.rows.get(id) is some(entry) { group.accounts_for(entry.listing) }
+    if rows.get(id) is some(entry) { group.accounts_for(entry.listing) }
   }
 
-  spec rows = oldest_first.plan.rows
+  claim every peer in group.peers {
+    (old group.peers).has(peer)
+      or any id: Id { rows.get(id) is some(entry) and entry.listing == peer }
+  }
+
   for row in oldest_first.reversed() {
     invariant every id: Id {
       if rows.get(id) is some(entry) {
@@ -128,6 +138,7 @@ fn Market.judge(self, ad: Ad, now: Moment) -> Verdict? {
   var group = Group(ad, now)
   loop {
     invariant group.ad == ad and group.now == now and @is_narrowest(ad, group.scope, now)
+    invariant @lists_peers(group)
 
     @gather(edit group)
     proof if group.peers.size < 9 { too_few_sellers(self, group) }
@@ -151,14 +162,53 @@ fn Market.has_room_for(self, ad: Ad) -> Bool {
 // Judges and records an ad, in place of any with its id. Sending the same ad again changes nothing,
 // so a feed can safely retry.
 pub fn Market.post(edit self, listing: Listing) -> Outcome {
-  claim if fails or result is :repeat { identical(self, old self) }
-  claim if succeeds and result is :ranked(verdict) {
-    (old self).is_judged(listing.ad, listing.posted, verdict)
+  spec was = old self
+  spec is_repeat = was.entries.row(listing.ad.id) is some(known)
+    and known.listing.ad == listing.ad
+    and listing.posted - known.listing.posted < 336h
+
+  // Only a repeat or a full quota keeps an ad out, and neither changes anything.
+  claim (succeeds and result is :repeat) == is_repeat
+  claim if fails {
+    was.entries.rows_with(it => it.seller, (listing.ad.model, listing.ad.seller)).size() >= 200
   }
 
-  claim if succeeds and result is :unranked {
-    (old self).is_judged(listing.ad, listing.posted, none)
+  claim if fails or is_repeat { identical(self, was) }
+
+  // Any other is judged against the ads that were there, and listed under the next number.
+  claim if succeeds {
+    match result {
+      :repeat => true
+      :unranked => was.is_judged(listing.ad, listing.posted, none)
+      :ranked(verdict) => was.is_judged(listing.ad, listing.posted, verdict)
+    }
   }
+
+  claim if succeeds and not is_repeat {
+    @lists(listing)
+      and @last_number(listing.ad.model) == was.last_number(listing.ad.model) + 1
+      and every id: Id {
+        id == listing.ad.id or @entries.row(id) == was.entries.row(id)
+      }
+  }
+
+  // It's kept as a bargain exactly if it's in the cheaper half. An edit takes away the ad's old
+  // bargain, and nobody else's.
+  spec key = (listing.ad.model, was.last_number(listing.ad.model) + 1)
+  claim if succeeds and not is_repeat and was.is_valid() {
+    if result is :ranked(verdict) and 2 * verdict.rank <= verdict.group.peers.size + 1 {
+      @bargains.row(key) is some(kept) and kept == verdict
+    } else {
+      @bargains.row(key) is none
+    }
+  }
+
+  claim if succeeds and not is_repeat and was.is_valid() {
+    every other: BargainKey { other == key or @keeps_unless_for(was, other, listing.ad.id) }
+  }
+
+  claim if was.is_valid() { @is_valid() }
+  claim @follows(was)
 
   Listing { ad, posted: now } = listing
   if @entries.get(ad.id) is some(known)
@@ -184,6 +234,16 @@ pub fn Market.post(edit self, listing: Listing) -> Outcome {
 
 // Forgets an ad, if there is one with this id. Buyers who haven't been sent it yet won't be.
 pub fn Market.remove(edit self, id: Id) {
+  // The ad and its bargain are gone, and all others stay.
+  claim @entries.row(id) is none
+  claim every other: Id {
+    other == id or @entries.row(other) == (old @entries).row(other)
+  }
+
+  claim if (old self).is_valid() {
+    @is_valid() and every key: BargainKey { @keeps_unless_for(old self, key, id) }
+  }
+
   entry = @entries.get(id) else return
   @entries.remove(id)
   @bargains.remove((entry.listing.ad.model, entry.number))

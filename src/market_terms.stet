@@ -1,6 +1,70 @@
 // The terms that the market's claims are written in, and their lemmas. None of this is built.
 part of market
 
+// ## The saved state
+
+pub spec fn Market.bargain_at(self, model: Name, number: Number) -> Frozen<Verdict>? {
+  @bargains.row((model, number))
+}
+
+// Each ad has a number of its own, and each bargain is for an ad that's still listed as it was
+// judged.
+pub spec fn Market.is_valid(self) -> Bool {
+  @has_numbered_ads() and @has_unique_numbers() and @has_no_stale_bargain()
+}
+
+spec fn Market.has_numbered_ads(self) -> Bool {
+  every id: Id {
+    if @entries.row(id) is some(entry) {
+      entry.listing.ad.id == id and 1 <= entry.number <= @last_number(entry.listing.ad.model)
+    }
+  }
+}
+
+spec fn Market.has_unique_numbers(self) -> Bool {
+  every a: Id {
+    every b: Id {
+      if a != b and @entries.row(a) is some(one) and @entries.row(b) is some(other) {
+        one.listing.ad.model != other.listing.ad.model or one.number != other.number
+      }
+    }
+  }
+}
+
+spec fn Market.has_no_stale_bargain(self) -> Bool {
+  every key: BargainKey {
+    if @bargains.row(key) is some(verdict) {
+      @entries.row(verdict.group.ad.id) is some(entry)
+        and entry.listing.ad == verdict.group.ad
+        and entry.listing.posted == verdict.group.now
+        and key.0 == verdict.group.ad.model
+        and key.1 == entry.number
+    }
+  }
+}
+
+pub proof fn new_market_is_valid() { claim Market {}.is_valid() }
+
+// No number is given out again, and no bargain appears or changes under one that a subscription
+// may have passed.
+spec fn Market.follows(self, before: Market) -> Bool {
+  (every model: Name { @last_number(model) >= before.last_number(model) })
+    and every key: BargainKey {
+      if key.1 <= before.last_number(key.0) and @bargains.row(key) is some(verdict) {
+        before.bargains.row(key) == verdict
+      }
+    }
+}
+
+// Whether this is the bargain that was kept before, unless that was for the given ad.
+spec fn Market.keeps_unless_for(self, before: Market, key: BargainKey, id: Id) -> Bool {
+  if before.bargains.row(key) is some(verdict) and verdict.group.ad.id == id {
+    @bargains.row(key) is none
+  } else {
+    @bargains.row(key) == before.bargains.row(key)
+  }
+}
+
 // ## Judging
 
 pub spec fn Market.lists(self, listing: Listing) -> Bool {
@@ -31,12 +95,18 @@ spec fn Market.is_gathered(self, group: Group) -> Bool {
   }
 }
 
+// No peer is made up, or an ad that has been edited or removed.
+spec fn Market.lists_peers(self, group: Group) -> Bool {
+  not @has_numbered_ads() or every peer in group.peers { @lists(peer) }
+}
+
 // An ad is ranked if any scope has nine sellers, and no scope is wider than it has to be.
 spec fn Market.is_judged(self, ad: Ad, now: Moment, outcome: Verdict?) -> Bool {
   verdict = outcome else return not @has_nine_sellers(ad, :same_or_worse, now)
   verdict.group.ad == ad
     and verdict.group.now == now
     and @is_gathered(verdict.group)
+    and @lists_peers(verdict.group)
     and @is_narrowest(ad, verdict.group.scope, now)
 }
 
