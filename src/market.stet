@@ -257,7 +257,15 @@ pub data Bargain { number: Number, verdict: Frozen<Verdict> }
 pub fn Bargain.is_fresh(self, now: Moment) -> Bool { now - @verdict.group.now < bargain_lifetime }
 
 pub fn Market.next_bargain(self, model: Name, after: Number) -> Bargain? {
-  claim if result is some(bargain) { bargain.number > after }
+  claim if result is some(bargain) {
+    bargain.number > after and @bargain_at(model, bargain.number) == bargain.verdict
+  }
+
+  claim every number: Number {
+    if number > after and @bargain_at(model, number) is not none {
+      result is some(bargain) and bargain.number <= number
+    }
+  }
 
   later = @bargains.all().under(model).after((model, after))
   ((_, number), verdict) = try later.limit(1).to_list().first()

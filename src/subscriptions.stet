@@ -1,6 +1,6 @@
 // What a buyer wants, and how far they've read. A subscription reads the market's saved bargains at
 // its own pace, so a slow buyer needs no outbox, and one who reconnects can carry on.
-import ./ads { Condition, Name }
+import ./ads { Condition, Listing, Name }
 import ./market { Bargain, Market, Number }
 import ./rejection { Rejection }
 import ./verdicts { Percent, Verdict }
@@ -22,6 +22,11 @@ pub type Subscription { pub readonly wish: Wish, pub readonly position: Number }
 
 // Starts after the given ad, or else with the next one to arrive.
 pub fn Subscription.new(market: Market, wish: Wish, after: Number?) -> Subscription {
+  claim fails == (after is some(number) and number > market.last_number(wish.model))
+  claim if succeeds {
+    result.wish == wish and result.position == (after else market.last_number(wish.model))
+  }
+
   last = market.last_number(wish.model)
   position = after else last
   if position > last { fail Rejection.after }
@@ -29,6 +34,15 @@ pub fn Subscription.new(market: Market, wish: Wish, after: Number?) -> Subscript
 }
 
 pub fn Subscription.is_behind(self, market: Market) -> Bool {
+  claim result == (@position < market.last_number(@wish.model))
+
+  // One that has caught up has no bargain left to look at.
+  claim if market.is_valid() and not result {
+    every number: Number {
+      number <= @position or market.bargain_at(@wish.model, number) is none
+    }
+  }
+
   @position < market.last_number(@wish.model)
 }
 
@@ -39,6 +53,10 @@ spec fn suits(wish: Wish, verdict: Verdict) -> Bool {
   ad.model == wish.model and 100 * verdict.rank <= wish.percent * (verdict.group.peers.size + 1)
 }
 
+spec fn is_owed(wish: Wish, verdict: Verdict, now: Moment) -> Bool {
+  suits(wish, verdict) and now - verdict.group.now < 24h
+}
+
 // Moves on by one of the model's bargains, and returns it if it's to be sent.
 pub fn Subscription.advance(edit self, market: Market, now: Moment) -> Bargain? {
   // A bargain is never returned twice, since each is past the position and then becomes it.
@@ -47,12 +65,25 @@ pub fn Subscription.advance(edit self, market: Market, now: Moment) -> Bargain? 
     old @position < bargain.number and bargain.number == @position
   }
 
-  // It's what the buyer asked for, and one that they asked for isn't passed over while it's fresh.
-  claim if result is some(bargain) { suits(@wish, bargain.verdict) }
-  claim if old @is_behind(market)
-      and market.next_bargain(@wish.model, old @position) is some(next) {
-    if next.is_fresh(now) and suits(@wish, next.verdict) { result == next }
+  // It's a kept bargain, under a day old, that the buyer asked for.
+  claim if result is some(bargain) {
+    market.bargain_at(@wish.model, bargain.number) == bargain.verdict
+      and is_owed(@wish, bargain.verdict, now)
   }
+
+  // No such bargain is passed over.
+  claim every number: Number {
+    if old @position < number <= @position
+        and market.bargain_at(@wish.model, number) is some(verdict)
+        and is_owed(@wish, verdict, now) {
+      result is some(bargain) and bargain.number == number
+    }
+  }
+
+  // It catches up, and never gets ahead of an ad that's still to come.
+  spec last = market.last_number((old @wish).model)
+  claim if old @position < last { @position > old @position }
+  claim if market.is_valid() and old @position <= last { @position <= last }
 
   if not @is_behind(market) { return none }
   bargain = market.next_bargain(@wish.model, @position) else {
@@ -62,4 +93,22 @@ pub fn Subscription.advance(edit self, market: Market, now: Moment) -> Bargain? 
 
   @position = bargain.number
   if bargain.is_fresh(now) and @wish.is_met_by(bargain.verdict) { bargain } else { none }
+}
+
+// Nothing calls this. It proves that the claims on posting and on reading fit together: whatever
+// the market holds, a buyer who has just subscribed gets the next ad exactly if it suits them.
+pub fn gets_next_ad(edit market: Market, wish: Wish, listing: Listing) -> ProofOnly<Bool> {
+  proved require market.is_valid()
+  claim if succeeds { result }
+
+  var subscription = Subscription(market, wish, none)
+  outcome = market.post(listing)
+  sent = subscription.advance(market, listing.posted)
+  proof_only(
+    if outcome is :ranked(verdict) and suits(wish, verdict) {
+      sent is some(bargain) and bargain.verdict == verdict
+    } else {
+      sent is none
+    }
+  )
 }
