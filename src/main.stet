@@ -12,6 +12,9 @@ import server/saved_state
 import ./market { database }
 import ./talk
 
+// Only a connection's requests and the lapsing of old rows can change the market.
+claim never uses saved_state.Database.change except [talk.handle_connection, remove_lapsed_rows]
+
 data Options is cli.Cli {
   listen: net.Address,  // where the site's feed and buyers connect
   data: cli.File?,      // the folder that holds the recent ads (data by default)

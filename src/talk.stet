@@ -37,6 +37,11 @@ type Session {
 }
 
 pub fn handle_connection(edit connection: listener.Connection, feed_tokens: config.Tokens) {
+  // A connection starts signed out, and changes nothing until it has sent a valid token.
+  claim before saved_state.Database.change(_, _, _) {
+    auth_throttle.verify_token_text returned :valid(_)
+  }
+
   var session = Session {}
   loop {
     session.send_matches(edit connection)
@@ -71,6 +76,20 @@ pub fn send_goodbye(socket: net.Conn, reason: listener.EndReason) {
 // ## Matches
 
 fn Session.send_matches(edit self, edit connection: listener.Connection) {
+  // Each bargain that a subscription yields is written once, as a line, and nothing else is.
+  claim before matches.encode(_, bargain) {
+    last Subscription.advance returned some(found) and identical(found, bargain)
+  }
+
+  claim before listener.Connection.send(_, line) {
+    last matches.encode returned json and line == "MATCH {json}\n".bytes
+  }
+
+  claim if succeeds {
+    listener.Connection.send.calls.size
+      == Subscription.advance.calls.count(call => call.result is some(some(_)))
+  }
+
   for id, edit subscription in @subscriptions {
     for _ in 0..bargains_per_turn {
       // Sending may wait, and an ad may be removed meanwhile, so each step reads the market anew.
