@@ -1,11 +1,20 @@
-// Compares the market with a plain list of ads, over long random histories. The model is written
-// from SPEC.md and NOTES.md, and calls none of the broker's rules.
+// Compares the market and its subscriptions with plain lists, over long random histories. The model
+// is written from SPEC.md and NOTES.md, and calls none of the broker's rules.
 import random
 import ./ads { Ad, Condition, Listing }
-import ./market { Market }
+import ./market { Bargain, Market, Number }
 import ./samples { monday }
+import ./subscriptions { Subscription, Wish }
 
-type Model { oldest_first: List<Listing> = [] }
+data Ranked { number: Int, listing: Listing, rank: Int, out_of: Int }
+
+type Model {
+  oldest_first: List<Listing> = [],
+  ranked: List<Ranked> = [],  // Every listed ad that was ranked, however dear.
+  arrivals: List<Text> = [],  // The model of each ad that has ever been taken.
+}
+
+fn Model.last_number(self, model: Str) -> Int { @arrivals.count(other => other == model) }
 
 fn is_no_better(other: Condition, than: Condition) -> Bool {
   other == than or than is :new or other is :used
@@ -33,7 +42,24 @@ fn Model.group(self, ad: Ad, now: Moment) -> (Text, List<Listing>)? {
   none
 }
 
-fn Model.remove(edit self, id: Str) { @oldest_first.retain(listing => listing.ad.id != id) }
+fn Model.remove(edit self, id: Str) {
+  @oldest_first.retain(listing => listing.ad.id != id)
+  @ranked.retain(it => it.listing.ad.id != id)
+}
+
+fn Model.owed(self, wish: Wish, after: Int, now: Moment) -> List<Ranked> {
+  @ranked.filter(it => {
+    ad = it.listing.ad
+    ad.model == wish.model
+      and (wish.condition else ad.condition) == ad.condition
+      and (wish.city else ad.city) == ad.city
+      and it.rank <= it.out_of * wish.percent / 100
+      and it.number > after
+      and now < it.listing.posted + 24h
+  })
+}
+
+// ## Posting
 
 // Posts an ad to both, and returns a word for what happened.
 fn post_to_both(edit market: Market, edit model: Model, ad: Ad, now: Moment) -> Text {
@@ -46,6 +72,7 @@ fn post_to_both(edit market: Market, edit model: Model, ad: Ad, now: Moment) -> 
 
   model.remove(ad.id)
   model.oldest_first.push(listing)
+  model.arrivals.push(ad.model)
   (scope, peers) = model.group(ad, now) else {
     expect outcome is :unranked
     return "unranked"
@@ -56,8 +83,16 @@ fn post_to_both(edit market: Market, edit model: Model, ad: Ad, now: Moment) -> 
   median = prices[prices.size / 2]
   expect verdict.group.scope.name == scope
   expect verdict.group.peers == peers
-  expect (prices + [ad.price]).sorted().find_last_where(price => price == ad.price)
-    == verdict.rank - 1
+  place = (prices + [ad.price]).sorted().find_last_where(price => price == ad.price)
+    else panic("the ad's price is in the list")
+  expect verdict.rank == place + 1
+  model.ranked.push(Ranked {
+    number: model.last_number(ad.model),
+    listing,
+    rank: place + 1,
+    out_of: peers.size + 1,
+  })
+
   expect verdict.median() == median
   alike =
     peers.filter(peer => peer.ad.condition == ad.condition).map(peer => peer.ad.price).sorted()
@@ -65,6 +100,58 @@ fn post_to_both(edit market: Market, edit model: Model, ad: Ad, now: Moment) -> 
   expect verdict.needs_caution == (2 * ad.price < median or is_low_for_condition)
   if peers.size == 29 { "full" } else { scope }
 }
+
+// ## Buyers
+
+// `last_given` is the number that a buyer would resume from. `read_to` is the model's position.
+type Buyer { subscription: Subscription, last_given: Int, read_to: Int }
+
+fn subscribe(market: Market, model: Model, wish: Wish, after: Number?) -> Buyer {
+  subscription = Subscription(market, wish, after)
+  start = after else model.last_number(wish.model)
+  expect subscription.position == start
+  Buyer { subscription, last_given: start, read_to: start }
+}
+
+// Reads up to `limit` matches from both, and returns them.
+fn Buyer.read(edit self, market: Market, model: Model, now: Moment, limit: Size) -> List<Ranked> {
+  wish = copy @subscription.wish
+  var got = List<Ranked>()
+  while got.size < limit and @subscription.is_behind(market) {
+    Bargain { number, verdict } = @subscription.advance(market, now) else continue
+    listing = Listing { ad: verdict.group.ad, posted: verdict.group.now }
+    got.push(Ranked { number, listing, rank: verdict.rank, out_of: verdict.out_of() })
+    @last_given = number
+  }
+
+  expect got == model.owed(wish, @read_to, now).first_items(limit)
+  @read_to = if got.size == limit { @last_given } else { model.last_number(wish.model) }
+  got
+}
+
+// Has a buyer leave for a new one, reconnect or read a little, and returns words for what happened.
+fn Buyer.take_turn(
+  edit self,
+  edit rng: random.Rng,
+  market: Market,
+  model: Model,
+  now: Moment,
+) -> List<Text> {
+  match rng.below(12) {
+    0 => self = subscribe(market, model, random_wish(edit rng), none)
+    1 => self = subscribe(market, model, random_wish(edit rng), 0)
+    2..=4 => {
+      self = subscribe(market, model, @subscription.wish, @last_given)
+      return @read(market, model, now, 1).map(_ => "resumed")
+    }
+    else => {}
+  }
+
+  @read(market, model, now, 1 + rng.below(4))
+    .map(it => if 2 * it.rank == it.out_of { "sent at 50%" } else { "sent" })
+}
+
+// ## Histories
 
 // Picks mostly the first of three, so that there are both busy markets and quiet ones.
 fn skewed(edit rng: random.Rng) -> Int { [0, 0, 0, 0, 1, 1, 2][rng.below(7)] }
@@ -80,8 +167,19 @@ fn random_ad(edit rng: random.Rng) -> Ad {
   }
 }
 
+fn random_wish(edit rng: random.Rng) -> Wish {
+  like = random_ad(edit rng)
+  Wish {
+    model: like.model,
+    condition: if rng.below(3) == 0 { like.condition } else { none },
+    city: if rng.below(3) == 0 { like.city } else { none },
+    percent: if rng.below(2) == 0 { 50 } else { 5 + rng.below(46) },
+  }
+}
+
 fn run_history(seed: u64, steps: Size) -> Set<Text> {
   var rng = random.new(seed), market = Market(), model = Model {}, now = monday
+  var buyers = List.filled_by(6, _ => subscribe(market, model, random_wish(edit rng), none))
   var outcomes = Set<Text>()
   for _ in 0..steps {
     // Now and then the site is quiet for days, or the clock is set back.
@@ -92,10 +190,15 @@ fn run_history(seed: u64, steps: Size) -> Set<Text> {
       else => 0s
     }
 
-    ad = if rng.below(10) == 0 and rng.choice(model.oldest_first) is some(known) {
+    var ad = if rng.below(10) == 0 and rng.choice(model.oldest_first) is some(known) {
       copy known.ad
     } else {
       random_ad(edit rng)
+    }
+
+    // Aim some edits and removals at the newest ads, which buyers may not have been sent yet.
+    if rng.below(10) == 0 and rng.choice(model.oldest_first.last_items(5)) is some(newest) {
+      ad.id = newest.ad.id
     }
 
     if rng.below(10) == 0 {
@@ -104,14 +207,19 @@ fn run_history(seed: u64, steps: Size) -> Set<Text> {
     } else {
       outcomes.add(post_to_both(edit market, edit model, ad, now))
     }
+
+    turn = rng.below(buyers.size)
+    outcomes.extend(buyers[turn].take_turn(edit rng, market, model, now))
   }
 
   outcomes
 }
 
-test "the market agrees with a plain list, in histories that reach every outcome" {
+test "the market and its buyers agree with plain lists, in histories that reach every outcome" {
   set_time_limit(120s)
   outcomes = run_history(u64(each(0..10)), 1_500)
-  expect outcomes.keys().sorted()
-    == ["city", "country", "full", "repeat", "same_or_worse", "unranked"]
+  expect outcomes.keys().sorted() == [
+    "city", "country", "full", "repeat", "resumed", "same_or_worse", "sent", "sent at 50%",
+    "unranked",
+  ]
 }
