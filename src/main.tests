@@ -3,8 +3,8 @@ import json
 import net
 import tasks
 import server/scenarios {
-  checkpoint, day, move_clock, power_loss, send_sigterm, set_disk_fault, start, wait, write_bytes,
-  write_bytes_until,
+  checkpoint, count_writes_containing, day, move_clock, power_loss, send_sigterm, set_disk_fault,
+  start, wait, write_bytes, write_bytes_until,
 }
 import ./matches { Match }
 
@@ -142,6 +142,29 @@ test "an ad that can't be saved ends the connection, and can be sent again" {
     set_disk_fault(:ok)
     sign_in("second")
     expect send("second", "AD a bola firman used lagos 100") == "OK unranked"
+  })
+}
+
+test "no reply to a guess depends on the token, which is never logged or saved" {
+  secret = each(token, "0123456789abcdef0123456789abcde0", "ffffffffffffffffffff")
+  scenarios.run(main, settings: ["--listen", "127.0.0.1:8090", "FEED_TOKENS=site:{secret}"], () => {
+    since = checkpoint()
+    expect send("feed", "FEED {secret}\nAD a bola firman used lagos 100") == "OK\nOK unranked"
+    for i, guess in [
+      secret[..secret.size - 1],
+      "{secret}0",
+      secret.upper_ascii(),
+      "site:{secret}",
+    ] {
+      expect send_last("guesser-{i}", "FEED {guess}") == "ERR denied"
+    }
+
+    // The site's own slips mustn't copy its token anywhere either.
+    expect send("feed", "FEED {secret} extra") == "ERR arguments"
+    expect send_last("feed", "feed {secret}") == "ERR unknown"
+    wait(10s)
+    expect since.places_reached(secret) == []
+    expect count_writes_containing(secret) == 0
   })
 }
 
@@ -378,5 +401,23 @@ test "whatever fails, a confirmed or announced ad is kept, and its retry makes n
     retry = send("again", "AD b bola firman used lagos 100")
     if reply.starts_with("OK") or not announced.is_empty() { expect retry == "OK repeat" }
     expect catch_up("returning", 9) == ["b"]
+  })
+}
+
+test "whatever fails, an edit or a removal takes its bargain away whole or not at all" {
+  with_broker(() => {
+    open_market()
+    _ = send("feed", "AD b bola firman used lagos 100")
+    (request, if_saved) =
+      each(("AD b bola firman used lagos 99", List<Int>.filled(1, 11)), ("REMOVE b", List<Int>()))
+    reply = simulate(() => send("feed", request))
+
+    text = send("buyer", "SUB firman * * 20 0")
+    kept = parse_matches(text.lines()[1..]).map(found => Int(found.number))
+    expect kept == if_saved or (kept == [10] and not reply.starts_with("OK"))
+
+    // The old ad is there just if its bargain is.
+    sign_in("again")
+    expect (send("again", "AD b bola firman used lagos 100") == "OK repeat") == (kept == [10])
   })
 }
