@@ -3,8 +3,8 @@ import json
 import net
 import tasks
 import server/scenarios {
-  checkpoint, count_writes_containing, day, move_clock, power_loss, send_sigterm, set_disk_fault,
-  start, wait, write_bytes, write_bytes_until,
+  checkpoint, close, count_writes_containing, day, move_clock, power_loss, send_sigterm,
+  set_disk_fault, start, wait, write_bytes, write_bytes_until,
 }
 import ./matches { Match }
 
@@ -419,5 +419,106 @@ test "whatever fails, an edit or a removal takes its bargain away whole or not a
     // The old ad is there just if its bargain is.
     sign_in("again")
     expect (send("again", "AD b bola firman used lagos 100") == "OK repeat") == (kept == [10])
+  })
+}
+
+// ## Any history
+
+// With so few, steps often name the same ad or buyer.
+type Item = x | y | z
+
+table Offer | price: Int {
+  low       | 100
+  middling  | 145
+  high      | 500
+}
+
+table Buyer | percent: Int {
+  picky     | 20
+  easy      | 50
+}
+
+type Step = post(Item, Offer) | remove(Item) | toggle(Buyer) | lose_power | skip_a_day
+type Steps = List<Step> where it.size <= 16
+
+// A buyer who's offline has `waiting` to catch up on, as pairs of a number and an ad's id.
+type Inbox { is_online: Bool = false, last_given: Int = 9, waiting: List<(Int, Text)> = [] }
+
+// Expects just the matches that are waiting, and takes them.
+fn Inbox.expect_matches(edit self, found: [Match]) {
+  expect found.map(it => (Int(it.number), "{it.ad.id}")) == @waiting
+  @last_given = found.last()?.number else @last_given
+  @waiting.clear()
+}
+
+fn Inbox.toggle(edit self, buyer: Buyer) {
+  @is_online = not @is_online
+  if not @is_online { return close(buyer.name) }
+  text = send(buyer.name, "SUB firman * * {buyer.percent} {@last_given}")
+  expect text.lines()[0] == "OK 1 {@last_given}"
+  @expect_matches(parse_matches(text.lines()[1..]))
+}
+
+fn withdraw(edit inboxes: [Inbox], item: Item) {
+  for edit inbox in inboxes { inbox.waiting.retain(((_, id)) => id != item.name) }
+}
+
+// The feed's replies give the ranks here, and model.tests checks those.
+test "buyers who come and go get each bargain once, through edits and power failures" (
+  steps: Steps,
+) {
+  set_time_limit(120s)
+  with_broker(() => {
+    open_market()
+    var inboxes = Buyer.all.map(_ => Inbox {}), number = 9
+    inboxes[Int(Buyer.easy)].toggle(:easy)
+    for step in steps {
+      match step {
+        :post(item, offer) => {
+          reply = send("feed", "AD {item.name} {item.name} firman used lagos {offer.price}")
+          if reply == "OK repeat" { continue }
+          number += 1
+          withdraw(edit inboxes, item)
+          if reply == "OK unranked" { continue }
+          ["OK", "rank", rank, "of", out_of, ..] = reply.words().list() else panic("{reply}")
+          (place, size) =
+            (rank.to_int() else panic("{reply}"), out_of.to_int() else panic("{reply}"))
+          for buyer in Buyer.all {
+            if place <= size * buyer.percent / 100 {
+              inboxes[Int(buyer)].waiting.push((number, item.name))
+            }
+          }
+        }
+        :remove(item) => {
+          expect send("feed", "REMOVE {item.name}") == "OK"
+          withdraw(edit inboxes, item)
+        }
+        :toggle(buyer) => inboxes[Int(buyer)].toggle(buyer)
+        :lose_power => {
+          power_loss()
+          start([])
+          close("feed")
+          sign_in("feed")
+          for buyer in Buyer.all {
+            if inboxes[Int(buyer)].is_online { inboxes[Int(buyer)].toggle(buyer) }
+          }
+        }
+        :skip_a_day => {
+          move_clock(day)
+          for edit inbox in inboxes { inbox.waiting.clear() }
+        }
+      }
+
+      for buyer in Buyer.all {
+        edit inbox = inboxes[Int(buyer)]
+        if inbox.is_online { inbox.expect_matches(receive(buyer.name)) }
+      }
+    }
+
+    for buyer in Buyer.all {
+      edit inbox = inboxes[Int(buyer)]
+      if not inbox.is_online { inbox.toggle(buyer) }
+      inbox.expect_matches(receive(buyer.name))
+    }
   })
 }
