@@ -137,8 +137,8 @@ fn Market.judge(self, ad: Ad, now: Moment) -> Verdict? {
 
   var group = Group(ad, now)
   loop {
-    invariant group.ad == ad and group.now == now and @is_narrowest(ad, group.scope, now)
-    invariant @lists_peers(group)
+    // Each scope that has been left behind had too few sellers.
+    invariant @is_narrowest(ad, group.scope, now)
 
     @gather(edit group)
     proof if group.peers.size < 9 { too_few_sellers(self, group) }

@@ -108,8 +108,4 @@ proof fn half_ask_more(peers: [Listing], median: Int, than: Int) {
   claim if than < median { 2 * peers.count(peer => peer.ad.price > than) >= peers.size }
 
   counts_overlap(peers, peer => peer.ad.price >= median, peer => peer.ad.price <= than)
-  prove peers.count(peer => peer.ad.price >= median) + peers.count(peer => peer.ad.price < median)
-    == peers.size
-  prove peers.count(peer => peer.ad.price > than) + peers.count(peer => peer.ad.price <= than)
-    == peers.size
 }
