@@ -215,6 +215,16 @@ test "each subscription gets its own match until it's ended" {
   })
 }
 
+test "a quiet model doesn't hold up a connection's other subscriptions" {
+  with_broker(() => {
+    open_market()
+    expect send("buyer", "SUB honda * * 20\nSUB firman * * 20\nSUB tiger * * 20")
+      == "OK 1 0\nOK 2 9\nOK 3 0"
+    _ = send("feed", "AD b bola firman used lagos 100")
+    expect receive("buyer").map(found => (found.subscription, found.ad.id)) == [(2, "b")]
+  })
+}
+
 test "a connection has at most 50 subscriptions" {
   with_broker(() => {
     expect send("buyer", "SUB firman * * 20\n".repeat(51).trim_end())
@@ -274,7 +284,38 @@ test "a bargain is dropped after a day, and an ad after 14" {
   })
 }
 
+test "a bargain and an ad last until their final minute" {
+  with_broker(() => {
+    open_market()
+    _ = send("feed", "AD b bola firman used lagos 100")
+    move_clock(day - 1m)
+    wait(30s)
+    expect catch_up("buyer", 0) == ["b"]
+
+    move_clock(day * 13)
+    wait(10s)
+    expect send("feed", "AD c chidi firman used lagos 105") == "OK rank 2 of 11 city"
+  })
+}
+
 // ## Connections
+
+test "a line may have 1,024 bytes" {
+  with_broker(() => {
+    expect send("buyer", "SUB firman * * 20".pad_end(1_024)) == "OK 1 0"
+    expect send_last("buyer", "SUB firman * * 20".pad_end(1_025)) == "ERR too_long"
+  })
+}
+
+test "a client with no subscription may be silent for 5 minutes" {
+  with_broker(() => {
+    expect send("visitor", "UNSUB 1") == "ERR subscription"
+    wait(290s)
+    expect not write_bytes("visitor", "", 1s).is_closed()
+    wait(15s)
+    expect write_bytes("visitor", "", 1s).is_closed()
+  })
+}
 
 test "a bad argument leaves the connection open, but a line that's no command closes it" {
   with_broker(() => {
