@@ -18,10 +18,11 @@ SPEC.md is a short brief, so these are choices that the owner may want to change
 
 ## Other rules
 - An ad is judged once, when it arrives. Later prices don't make it a bargain or take that back, and an unranked ad isn't judged again when peers turn up.
-- An ad's age counts from when the broker received it, or its last edit. One that's sent again after 14 days is a new ad.
+- An ad's age counts from when the broker received it, or its last edit. That's by the broker's clock, so an ad that arrived while the clock was ahead counts for that much longer. One that's sent again after 14 days is a new ad.
 - An edit or a new id can alert buyers again, even if it's the same item at a higher price.
 - Unranked and cautioned prices count in later groups, or the broker could never learn that a market has crashed. A removed ad doesn't, and its seller's previous ad counts in its place.
 - A match that's been sent isn't recalled, and a kept bargain's group still shows peers that have since been removed.
 - A group isn't widened to suit a small percent. The cheapest 5% takes a group of at least 19.
-- A seller may have 200 recent ads for each model, and a connection 50 subscriptions. A line may have 1,024 bytes.
+- A seller may have 200 recent ads for each model, and a connection 50 subscriptions. An edit that would pass the quota is refused, and the ad stays as it was. A line may have 1,024 bytes.
 - A connection that is neither a feed nor subscribed is closed after 5 silent minutes. One that reads nothing for a minute while output is waiting is closed too.
+- A public address may try 30 wrong tokens, and then one every 2 seconds. Beyond that it gets `ERR busy`, unless the token that it tries has 16 bytes or more.

@@ -50,22 +50,46 @@ A request is a line of words, and gets one line back, in order. Matches come bet
 - Ids and names are 1 to 64 ASCII letters, digits, `-`, `_` or `.`, as in `port-harcourt`. Models, conditions and cities ignore case, and the ids of ads and sellers don't.
 - From best to worst, a condition is `new`, `tokunbo` (used abroad) or `used`. A price is 1 to 1,000,000,000,000 whole naira.
 - In `SUB`, the percent is 5 to 50, and the condition and the city may be `*`. They choose which ads you get, and not what those are compared with.
-- Subscriptions end with their connection. To carry on, pass the last number that the subscription gave you as `after`, or 0 for all that's kept. A bargain is kept for a day, unless its ad is edited or removed.
+- Subscriptions end with their connection. To carry on, pass the last number that the subscription gave you as `after`, or 0 for all that's kept. If a connection is cut partway through a line, ignore that line. A bargain is kept for a day, unless its ad is edited or removed.
 - An `AD` with a known id is an edit, and is judged afresh. If nothing differs it's a repeat, which changes nothing. A write is on disk before its `OK`, so after a lost connection, resend those that got no reply.
 
 A refusal is `ERR` and a word: `arguments` for the wrong number of them, the name of a bad argument such as `price`, or `quota`. These also close the connection: `unknown` (no such command), `too_long`, `denied` (no valid token), `busy` (try later) and `down` (a write may not have been saved).
 
 ## What's proved
-For every ad that's ranked, whatever the market holds:
-- Its group has at least 9 sellers, each of them once, and neither the ad itself nor its seller.
-- The rank is exact for that group, and there's a caution exactly when more than double is asked by at least half of the group, or of those in it that share the ad's condition, if any do. These, and the point above, also hold of what a match's JSON reads back as.
-- Its group has only the same model, in no better condition, at prices that were under 14 days old.
-- If it's a bargain at any percent, most of its group, and five sellers at least, ask more.
+**Posting**
+- An ad is taken, unless it's a repeat or its seller already has 200 for that model. A repeat or a refusal changes nothing.
+- It's ranked if nine eligible sellers have ads, in the narrowest scope that has nine. Its group has every eligible seller in that scope, or else 29 of them, and only ads that are listed at the time.
+- It's kept as a bargain exactly when it's in the cheapest 50%. An edit or a removal takes away that ad's bargain, and no other ad or bargain.
+- No request or background job leaves a bargain whose ad has changed or gone, gives a number out again, or adds or alters a bargain under a number that's already been given.
 
-A subscription yields only bargains of the model, condition, city and percent that it asked for. Their numbers only rise, so it yields none twice. A request can change the market only once its connection is marked as a feed, and no request marks it without a valid token.
+**Each match,** as its JSON reads back:
+- Its group has at least 9 sellers, each of them once, and neither the ad itself nor its seller.
+- Its group has only the same model, within the stated scope and in no better condition, at prices that were under 14 days old.
+- The rank and the median are exact for that group. There's a caution exactly when more than double is asked by at least half of the group, or of those in it that share the ad's condition, if any do. So a price under half of the stated median always has one.
+- Its ad, group, scope, time and number are those of the kept bargain.
+- Most of a bargain's group, and five sellers at least, ask more.
+
+**Subscriptions**
+- A subscription starts just after the number that it's given, or else with the next ad.
+- It yields only kept bargains, under a day old, of the model, condition, city and percent that it asked for. Their numbers only rise, so it yields none twice.
+- It passes over no such bargain. While it's behind, each step moves it on, and once it has caught up, none is left.
+- Each bargain that it yields is written to the connection as one `MATCH`, unless the connection ends first.
+
+**Access.** A connection can't change the market until a token that it sent has been accepted. The only other changes are made by the job that frees lapsed rows.
+
+### Where the proofs stop
+- They take the word of Stet's libraries for the store's tables and indexes, for checking tokens, and for sending bytes.
+- They cover a market that began empty and has only been changed by the broker. Nothing checks at startup that the saved ads, bargains and numbers agree with each other.
+- They take the time as they're given it, and a seller's id as the site gives it.
+- They say what a call does if it returns, and not that the broker never panics or stalls.
+
+## What's checked as it runs
+Names, ids, prices and percents are checked as a line is parsed. A saved bargain's rank, caution and group are checked when it's read from disk.
 
 ## What's only tested
-- That a group has the latest sellers and the narrowest scope that will do, and the median. These are compared with a plain model over random histories.
-- That a subscription finds every bargain, and that its connection sends them, with racing feeds and stalled buyers.
-- That confirmed ads survive crashes, power failures and disk faults.
-- Parsing, that a connection starts signed out, edits, removals, lapsing and quotas.
+- Which 29 sellers a busy market's group has, that it has each one's latest ad, and that a narrower scope's peers stay when it widens. These are compared with a plain model over random histories, as is what buyers get when they read slowly and resume.
+- That a connection wakes when there's a bargain, labels it with the right subscription, and uses the right time. The tests have racing feeds, buyers who come and go, and one who's cut off for reading nothing.
+- That confirmed ads, edits and removals survive crashes, power failures and disk faults.
+- That the job frees ads and bargains when they lapse, and not before.
+- That the token isn't logged or saved, and that a near guess is refused like any other.
+- Parsing, the replies' wording, `ERR busy`, timeouts, and that the quotas are enforced.
