@@ -453,6 +453,9 @@ test "whatever fails, an edit or a removal takes its bargain away whole or not a
       each(("AD b bola firman used lagos 99", List<Int>.filled(1, 11)), ("REMOVE b", List<Int>()))
     reply = simulate(() => send("feed", request))
 
+    // A write whose connection was lost may still be on its way to a slow disk.
+    if not reply.starts_with("OK") { wait(10s) }
+
     text = send("buyer", "SUB firman * * 20 0")
     kept = parse_matches(text.lines()[1..]).map(found => Int(found.number))
     expect kept == if_saved or (kept == [10] and not reply.starts_with("OK"))
