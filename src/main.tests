@@ -466,6 +466,31 @@ test "whatever fails, an edit or a removal takes its bargain away whole or not a
   })
 }
 
+test "a feed that resends after a crash doesn't announce a sold ad again" {
+  with_broker(() => {
+    open_market()
+    expect send("buyer", "SUB firman * * 20") == "OK 1 9"
+    requests = ["AD sold bola firman used lagos 100", "REMOVE sold"]
+      + List.filled_by(10, i => "AD h{i} t{i} honda used lagos 500")
+
+    // The power fails once the first two are saved, and before the last is.
+    set_disk_fault(:slow(1s))
+    replies = write_bytes_until("feed", "{requests.join("\n")}\n", 5s, _ => false)
+    expect receive("buyer").map(found => (found.number, found.ad.id)) == [(10, "sold")]
+    power_loss()
+    set_disk_fault(:ok)
+    start([])
+
+    expect catch_up("returning", 10) == []
+    sign_in("again")
+    for request in requests[replies.bytes().count(byte => byte == '\n')..] {
+      expect send("again", request).starts_with("OK")
+    }
+
+    expect receive("returning").map(found => found.ad.id) == []
+  })
+}
+
 // ## Any history
 
 // With so few, steps often name the same ad or buyer.
