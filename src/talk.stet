@@ -42,6 +42,12 @@ pub fn handle_connection(edit connection: listener.Connection, feed_tokens: conf
     auth_throttle.verify_token_text returned :valid(_)
   }
 
+  // No reply is held back while a later write is saved. A crash would lose it, and a feed that
+  // resends several saved writes brings back prices and ads that it had replaced or removed.
+  claim before saved_state.Database.change(_, _, _) {
+    after listener.Connection.send(_, _) returned _ { listener.Connection.flush returned _ }
+  }
+
   var session = Session {}
   loop {
     session.send_matches(edit connection)
