@@ -52,6 +52,7 @@ pub fn handle_connection(edit connection: listener.Connection, feed_tokens: conf
   loop {
     session.send_matches(edit connection)
     line = session.read_line_unless_behind(edit connection) else continue
+    connection.flush()
     reply = session.respond(protocol.parse(line), connection.socket, feed_tokens) catch e {
       match e {
         // The client may be guessing tokens or speaking another protocol, so read no more from it.
