@@ -7,6 +7,7 @@ import json
 import os
 import random
 import resource
+import select
 import socket
 import statistics
 import subprocess
@@ -18,6 +19,7 @@ PORT = int(os.environ["PORT"])
 ADS = int(os.environ.get("ADS", 3_000))
 BUYERS = int(os.environ.get("BUYERS", 200))
 FEW_FILES = 200
+LITTLE_MEMORY = "64M"
 TOKEN = os.urandom(16).hex()
 
 
@@ -58,13 +60,15 @@ def feed():
 
 
 @contextmanager
-def broker(max_files=None):
+def broker(max_files=None, memory=None, data="data"):
     def limit_files():
         if max_files:
             resource.setrlimit(resource.RLIMIT_NOFILE, (max_files, max_files))
 
-    command = [os.environ["PROGRAM"], "--listen", f"127.0.0.1:{PORT}"]
+    command = [os.environ["PROGRAM"], "--listen", f"127.0.0.1:{PORT}", "--data", data]
     environment = {**os.environ, "FEED_TOKENS": f"site:{TOKEN}"}
+    if memory:
+        environment["STET_MEMORY"] = memory
     process = subprocess.Popen(
         command, env=environment, stdout=subprocess.PIPE, preexec_fn=limit_files
     )
@@ -146,6 +150,29 @@ def full_broker_turns_away_only_newcomers():
     assert reply.startswith("OK 1 "), reply
 
 
+def stalled_buyers_in_every_slot_fit_in_memory():
+    model, city = "m" * 64, "c" * 64
+    site = feed()
+    site.ask_all([f"AD {i:064} {i:064} {model} tokunbo {city} {10**12 - i}" for i in range(400)])
+
+    buyers, quiet = [], f"SUB {model} * {'q' * 64} 50"
+    while (newcomer := Client()).ask(quiet).startswith("OK "):
+        assert newcomer.ask_all([quiet] * 48)[-1] == "OK 49 400"
+        buyers.append(newcomer)
+    assert len(buyers) > 400
+
+    # Each asks for the longest matches, with more requests behind that one, and reads nothing.
+    hangups = select.poll()
+    for buyer in buyers:
+        buyer.socket.setsockopt(socket.SOL_SOCKET, socket.SO_RCVBUF, 4096)
+        buyer.socket.sendall((f"SUB {model} * * 50 0\n" + "UNSUB 99\n" * 1_000).encode())
+        hangups.register(buyer.socket, select.POLLHUP)
+
+    for i in range(40):
+        assert site.ask(f"AD h{i} bola honda used kano 500") == "OK unranked"
+        assert hangups.poll(100) == []
+
+
 def timed(step):
     started = time.monotonic()
     result = step()
@@ -167,3 +194,6 @@ with broker() as restarted:
 
 with broker(max_files=FEW_FILES):
     timed(full_broker_turns_away_only_newcomers)
+
+with broker(memory=LITTLE_MEMORY, data="small"):
+    timed(stalled_buyers_in_every_slot_fit_in_memory)
