@@ -36,6 +36,10 @@ type Session {
   last_subscription_id: Int = 0,
 }
 
+spec fn holds_nothing_back() -> Bool {
+  after listener.Connection.send(_, _) returned _ { listener.Connection.flush returned _ }
+}
+
 pub fn handle_connection(edit connection: listener.Connection, feed_tokens: config.Tokens) {
   // A connection starts signed out, and changes nothing until it has sent a valid token.
   claim before saved_state.Database.change(_, _, _) {
@@ -44,9 +48,10 @@ pub fn handle_connection(edit connection: listener.Connection, feed_tokens: conf
 
   // No reply is held back while a later write is saved. A crash would lose it, and a feed that
   // resends several saved writes brings back prices and ads that it had replaced or removed.
-  claim before saved_state.Database.change(_, _, _) {
-    after listener.Connection.send(_, _) returned _ { listener.Connection.flush returned _ }
-  }
+  claim before saved_state.Database.change(_, _, _) { holds_nothing_back() }
+
+  // At most one line waits for a client who isn't reading, as `memory_per_connection` assumes.
+  claim before listener.Connection.send(_, _) { holds_nothing_back() }
 
   var session = Session {}
   loop {
@@ -96,6 +101,9 @@ fn Session.send_matches(edit self, edit connection: listener.Connection) {
     listener.Connection.send.calls.size
       == Subscription.advance.calls.count(call => call.result is some(some(_)))
   }
+
+  claim before listener.Connection.send(_, _) { holds_nothing_back() }
+  claim if succeeds { holds_nothing_back() }
 
   for id, edit subscription in @subscriptions {
     for _ in 0..bargains_per_turn {
