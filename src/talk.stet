@@ -57,24 +57,29 @@ pub fn handle_connection(edit connection: listener.Connection, feed_tokens: conf
   loop {
     session.send_matches(edit connection)
     line = session.read_line_unless_behind(edit connection) else continue
-    connection.flush()
     reply = session.respond(protocol.parse(line), connection.socket, feed_tokens) catch e {
       match e {
         // The client may be guessing tokens or speaking another protocol, so read no more from it.
         Rejection(reason) if reason is :unknown | :denied | :busy =>
-          return connection.send("ERR {reason.name}\n")
+          return send_line(edit connection, "ERR {reason.name}")
         Rejection(reason) => "ERR {reason.name}"
 
         // Closing keeps a feed's later writes from being saved ahead of this one's retry.
         error.Error(failure) => {
           Log.line("can't save a change: {failure}")
-          return connection.send("ERR down\n")
+          return send_line(edit connection, "ERR down")
         }
       }
     }
 
-    connection.send("{reply}\n")
+    send_line(edit connection, reply)
   }
+}
+
+// By itself, `send` holds output back while more of the client's input is waiting.
+fn send_line(edit connection: listener.Connection, line: Str) {
+  connection.send("{line}\n")
+  connection.flush()
 }
 
 pub fn send_goodbye(socket: net.Conn, reason: listener.EndReason) {
@@ -110,7 +115,7 @@ fn Session.send_matches(edit self, edit connection: listener.Connection) {
       // Sending may wait, and an ad may be removed meanwhile, so each step reads the market anew.
       if not subscription.is_behind(database.state()) { break }
       bargain = subscription.advance(database.state(), Clock.now()) else continue
-      connection.send("MATCH {matches.encode(id, bargain)}\n")
+      send_line(edit connection, "MATCH {matches.encode(id, bargain)}")
     }
   }
 }
