@@ -140,6 +140,19 @@ test "an ad can't be edited into a full quota, and stays as it was" {
   expect market.post(on_monday(full)) is :unranked
 }
 
+test "lapsed ads take up no quota, even before the job has freed them" {
+  ad = generator("dealer", 100)
+  var market = market_of(List.filled_by(200, i => Ad { ..ad, id: "a{i}" }))
+  later = monday + 24h * 14
+  expect market.post(Listing { ad, posted: later - 1ms }) fails :quota
+  for i in 0..200 {
+    expect market.post(Listing { ad: Ad { ..ad, id: "b{i}" }, posted: later }) is :unranked
+  }
+
+  // A lapsed ad that's sent again is a new one, so it needs room too.
+  expect market.post(Listing { ad: Ad { ..ad, id: "a7" }, posted: later }) fails :quota
+}
+
 test "when a seller's latest ad is removed, their earlier one counts again" {
   var market = market_of([generator("ade", 100), Ad { ..generator("ade", 120), id: "later" }])
   market.remove("later")
