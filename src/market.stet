@@ -169,10 +169,7 @@ pub fn Market.post(edit self, listing: Listing) -> Outcome {
 
   // Only a repeat or a full quota keeps an ad out, and neither changes anything.
   claim (succeeds and result is :repeat) == is_repeat
-  claim if fails {
-    was.entries.rows_with(it => it.seller, (listing.ad.model, listing.ad.seller)).size() >= 200
-  }
-
+  claim if fails { was.has_full_quota(listing) }
   claim if fails or is_repeat { identical(self, was) }
 
   // Any other is judged against the ads that were there, and listed under the next number.

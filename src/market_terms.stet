@@ -131,3 +131,20 @@ proof fn too_few_sellers(market: Market, group: Group) {
     }
   }
 }
+
+// ## Posting
+
+// Whether the seller has 200 other ads for this model, all under 14 days old.
+spec fn Market.has_full_quota(self, listing: Listing) -> Bool {
+  any ids: List<Id> {
+    ids.size >= 200 and ids.all_distinct(id => id) and every id in ids { @takes_quota(id, listing) }
+  }
+}
+
+spec fn Market.takes_quota(self, id: Id, listing: Listing) -> Bool {
+  id != listing.ad.id
+    and @entries.row(id) is some(entry)
+    and entry.listing.ad.seller == listing.ad.seller
+    and entry.listing.ad.model == listing.ad.model
+    and listing.posted - entry.listing.posted < 336h
+}
