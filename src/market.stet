@@ -150,13 +150,16 @@ fn Market.judge(self, ad: Ad, now: Moment) -> Verdict? {
 
 pub type Outcome = repeat | unranked | ranked(Verdict)
 
-// An edit takes up no more of the quota, unless it moves the ad to another seller or model.
-fn Market.has_room_for(self, ad: Ad) -> Bool {
-  is_counted = @entries.get(ad.id) is some(known)
-    and known.listing.ad.model == ad.model
-    and known.listing.ad.seller == ad.seller
-  is_counted
-    or @entries.count_by(it => it.seller, (ad.model, ad.seller)) < max_ads_per_seller_and_model
+// Only recent ads count. An edit takes up no more of the quota, unless it moves the ad to another
+// seller or model.
+fn Market.has_room_for(self, listing: Listing) -> Bool {
+  claim result or @has_full_quota(listing)
+
+  Listing { ad, posted: now } = listing
+  ids = @entries.all_with_key(it => it.seller, (ad.model, ad.seller)).keys()
+  counted =
+    ids.filter(id => @entries.get(id) is some(entry) and groups.is_recent(entry.listing, now))
+  counted.size < max_ads_per_seller_and_model or counted.has(ad.id)
 }
 
 // Judges and records an ad, in place of any with its id. Sending the same ad again changes nothing,
@@ -214,7 +217,7 @@ pub fn Market.post(edit self, listing: Listing) -> Outcome {
     return :repeat
   }
 
-  if not @has_room_for(ad) { fail Rejection.quota }
+  if not @has_room_for(listing) { fail Rejection.quota }
 
   judged = @judge(ad, now)
   @remove(ad.id)
@@ -271,8 +274,8 @@ pub fn Market.next_bargain(self, model: Name, after: Number) -> Bargain? {
 
 // ## Lapsing
 
-// Removing lapsed rows frees memory and sellers' quotas. It may run late, so groups and
-// subscriptions check the time themselves.
+// Removing lapsed rows frees memory. It may run late, so groups, quotas and subscriptions check the
+// time themselves.
 pub fn Market.ad_lapses(self) -> store.Times<Id> { @entries.times(it => it.lapses) }
 
 pub fn Market.bargain_lapses(self) -> store.Times<BargainKey> { @bargains.times(it => it.lapses) }
