@@ -23,7 +23,7 @@ The buyer gets `OK 1 0`, and then this, all on one line:
       "posted":"…","rank":1,"out_of":10,"median":250000,"caution":false,"scope":"country",
       "group":[{"ad":{"id":"a9",…},"posted":"…"},…]}
 
-There's no TLS, so keep the feed on a private network or behind a TLS proxy. Recent ads are held in memory and saved in the data folder. In one run, 200,000 ads posted within a minute took 480 MB.
+There's no TLS, so keep the feed on a private network or behind a TLS proxy. Recent ads are held in memory and saved in the data folder. In one run, 200,000 ads posted within a minute took 480 MB. Connections may take half of the memory limit (`STET_MEMORY`), so keep the ads within the other half.
 
 ## How an ad is judged
 Its **group** is one ad from each of up to 29 other sellers of the same model, from the last 14 days. It's filled from the first **scope** below, newest first. While it has fewer than 9 sellers, the next scope adds to it. If it still has, the ad is unranked and nobody is sent it.
@@ -51,13 +51,13 @@ A request is a line of words, and gets one line back, in order. Matches come bet
 - From best to worst, a condition is `new`, `tokunbo` (used abroad) or `used`. A price is 1 to 1,000,000,000,000 whole naira.
 - In `SUB`, the percent is 5 to 50, and the condition and the city may be `*`. They choose which ads you get, and not what those are compared with.
 - Subscriptions end with their connection. To carry on, pass the last number that the subscription gave you as `after`, or 0 for all that's kept. If a connection is cut partway through a line, ignore that line. A bargain is kept for a day, unless its ad is edited or removed.
-- An `AD` with a known id is an edit, and is judged afresh. If nothing differs it's a repeat, which changes nothing. A write is on disk before its `OK`, so after a lost connection, resend those that got no reply.
+- An `AD` with a known id is an edit, and is judged afresh. If nothing differs it's a repeat, which changes nothing. A write is on disk before its `OK`, so after a lost connection, resend those that got no reply. If several of them are for one id, resend only the last, or buyers may be alerted to the earlier ones again.
 
 A refusal is `ERR` and a word: `arguments` for the wrong number of them, the name of a bad argument such as `price`, or `quota`. These also close the connection: `unknown` (no such command), `too_long`, `denied` (no valid token), `busy` (try later) and `down` (a write may not have been saved).
 
 ## What's proved
 **Posting**
-- An ad is taken, unless it's a repeat or its seller already has 200 for that model. A repeat or a refusal changes nothing.
+- An ad is taken, unless it's a repeat or its seller already has 200 other recent ads for that model. A repeat or a refusal changes nothing.
 - It's ranked if nine eligible sellers have ads, in the narrowest scope that has nine. Its group has every eligible seller in that scope, or else 29 of them, and only ads that are listed at the time.
 - It's kept as a bargain exactly when it's in the cheapest 50%. An edit or a removal takes away that ad's bargain, and no other ad or bargain.
 - No request or background job leaves a bargain whose ad has changed or gone, gives a number out again, or adds or alters a bargain under a number that's already been given.
@@ -75,12 +75,14 @@ A refusal is `ERR` and a word: `arguments` for the wrong number of them, the nam
 - It passes over no such bargain. While it's behind, each step moves it on, and once it has caught up, none is left.
 - Each bargain that it yields is written to the connection as one `MATCH`, unless the connection ends first.
 
+**Output.** Each reply or match is handed to the network before the next is written, and before another write is saved.
+
 **Access.** A connection can't change the market until a token that it sent has been accepted. The only other changes are made by the job that frees lapsed rows.
 
 ### Where the proofs stop
 - They take the word of Stet's libraries for the store's tables and indexes, for checking tokens, and for sending bytes.
 - They cover a market that began empty and has only been changed by the broker. Nothing checks at startup that the saved ads, bargains and numbers agree with each other.
-- They take the time as they're given it, and a seller's id as the site gives it.
+- They take the time as they're given it, so a price that's dated in the future passes for recent. They take a seller's id as the site gives it.
 - They say what a call does if it returns, and not that the broker never panics or stalls.
 
 ## What's checked as it runs
@@ -90,6 +92,7 @@ Names, ids, prices and percents are checked as a line is parsed. A saved bargain
 - Which 29 sellers a busy market's group has, that it has each one's latest ad, and that a narrower scope's peers stay when it widens. These are compared with a plain model over random histories, as is what buyers get when they read slowly and resume.
 - That a connection wakes when there's a bargain, labels it with the right subscription, and uses the right time. The tests have racing feeds, buyers who come and go, and one who's cut off for reading nothing.
 - That confirmed ads, edits and removals survive crashes, power failures and disk faults.
+- That buyers who read nothing fit in memory, with every connection taken.
 - That the job frees ads and bargains when they lapse, and not before.
 - That the token isn't logged or saved, and that a near guess is refused like any other.
 - Parsing, the replies' wording, `ERR busy`, timeouts, and that the quotas are enforced.

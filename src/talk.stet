@@ -36,6 +36,7 @@ type Session {
   last_subscription_id: Int = 0,
 }
 
+// Whether all that has been sent so far has been flushed.
 spec fn holds_nothing_back() -> Bool {
   after listener.Connection.send(_, _) returned _ { listener.Connection.flush returned _ }
 }
@@ -107,6 +108,7 @@ fn Session.send_matches(edit self, edit connection: listener.Connection) {
       == Subscription.advance.calls.count(call => call.result is some(some(_)))
   }
 
+  // Each goes out before the next is made, even while the client's requests are waiting.
   claim before listener.Connection.send(_, _) { holds_nothing_back() }
   claim if succeeds { holds_nothing_back() }
 
