@@ -256,6 +256,109 @@ test "a silent subscriber stays connected, and other silent clients don't" {
   })
 }
 
+// ## Worse conditions
+
+// The sellers in the range each post an ad in Lagos, whose id is the condition and their number.
+fn sellers_ask(first: Int, last: Int, model: Str, condition: Str, price: Int) {
+  ads = List.filled_by(last - first + 1, i => {
+    "AD {condition}-{first + i} s{first + i} {model} {condition} lagos {price}"
+  })
+
+  expect send_all("feed", ads).all(reply => reply.starts_with("OK "))
+}
+
+// The ids of those ads, newest first.
+fn ad_ids(first: Int, last: Int, condition: Str) -> List<Text> {
+  List.filled_by(last - first + 1, i => "{condition}-{last - i}")
+}
+
+fn peer_ids(found: Match) -> List<Text> { found.group.map(peer => peer.ad.id) }
+
+test "calling an item new doesn't escape the caution that it would get as tokunbo" {
+  with_broker(() => {
+    sign_in("feed")
+    sellers_ask(1, 9, "gen-a", "tokunbo", 400_000)
+    sellers_ask(10, 38, "gen-a", "used", 200_000)
+    expect send("buyer", "SUB gen-a * * 20") == "OK 1 38"
+    for (price, caution) in [(150_000, true), (199_999, true), (200_000, false), (350_000, false)] {
+      expect send("feed", "AD a bola gen-a new lagos {price}")
+        == "OK rank 1 of 10 same_or_worse{if caution { " caution" } else { "" }}"
+      [found] = receive("buyer") else panic("expected one match")
+      expect (found.ad.price, found.caution, found.median) == (price, caution, 400_000)
+      expect "{found.scope}" == "same_or_worse"
+      expect peer_ids(found) == ad_ids(1, 9, "tokunbo")
+    }
+  })
+}
+
+test "a few tokunbo sellers stay in a group that used ones fill, and raise a caution" {
+  with_broker(() => {
+    sign_in("feed")
+    sellers_ask(1, 3, "gen-b", "tokunbo", 400_000)
+    sellers_ask(4, 32, "gen-b", "used", 200_000)
+    expect send("buyer", "SUB gen-b * * 20") == "OK 1 32"
+    expect send("feed", "AD b bola gen-b new lagos 150000")
+      == "OK rank 1 of 30 same_or_worse caution"
+    [found] = receive("buyer") else panic("expected one match")
+    expect (found.caution, found.median) == (true, 200_000)
+    expect peer_ids(found) == ad_ids(1, 3, "tokunbo") + ad_ids(7, 32, "used")
+    expect send("feed", "AD b bola gen-b new lagos 200000") == "OK rank 27 of 30 same_or_worse"
+  })
+}
+
+test "nine new and tokunbo sellers together keep used ones out of a new item's group" {
+  with_broker(() => {
+    sign_in("feed")
+    sellers_ask(1, 4, "gen-c", "new", 500_000)
+    sellers_ask(5, 9, "gen-c", "tokunbo", 400_000)
+    sellers_ask(5, 29, "gen-c", "used", 200_000)
+    expect send("buyer", "SUB gen-c * * 20") == "OK 1 34"
+    expect send("feed", "AD c bola gen-c new lagos 380000") == "OK rank 1 of 10 same_or_worse"
+    expect receive("buyer").map(peer_ids) == [ad_ids(1, 4, "new") + ad_ids(5, 9, "tokunbo")]
+  })
+}
+
+test "a seller with ads in two conditions still counts once" {
+  with_broker(() => {
+    sign_in("feed")
+    sellers_ask(1, 8, "gen-d", "tokunbo", 400_000)
+    sellers_ask(1, 8, "gen-d", "used", 200_000)
+    expect send("feed", "AD d bola gen-d new lagos 150000") == "OK unranked"
+  })
+}
+
+// ## Older data
+
+// A broker with the layout in saved/0002 wrote this data folder, as a scene began.
+// - For gen-h, 9 sellers ask 400,000 while the clock is two days fast. Once it was put right, one
+//   at 300,000 got "OK rank 1 of 10 city".
+// - For gen-e, 29 sellers ask 200,000 for used, and then 3 ask 400,000 for tokunbo. A new one at
+//   150,000 got "OK rank 1 of 30 same_or_worse".
+const older_data = embed "../test/older_data/"
+
+fn with_older_data(scenario: fn()) {
+  paths = older_data.map(((name, _)) => "data/{name}")
+  files = List.filled_by(paths.size, i => (paths[i][..], older_data[i].1))
+  scenarios.run(
+    main,
+    settings: ["--listen", "127.0.0.1:8090", "FEED_TOKENS=site:{token}"],
+    files: files,
+    scenario,
+  )
+}
+
+test "a bargain that an older broker kept has the same standing, and today's caution" {
+  with_older_data(() => {
+    move_clock(1h)
+    text = send("buyer", "SUB gen-e new * 20 0")
+    [found] = parse_matches(text.lines()[1..]) else panic("expected one match")
+    expect (found.ad.id, found.number, found.rank, found.out_of) == ("e", 33, 1, 30)
+    expect peer_ids(found) == ad_ids(0, 2, "e-tokunbo") + ad_ids(3, 28, "e-used")
+    expect "{found.scope}" == "same_or_worse"
+    expect found.caution
+  })
+}
+
 // ## Lapsing
 
 // Only a row that's really gone stays gone when the clock is put back.
