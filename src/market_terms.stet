@@ -108,6 +108,15 @@ spec fn Market.is_judged(self, ad: Ad, now: Moment, outcome: Verdict?) -> Bool {
     and @is_gathered(verdict.group)
     and @lists_peers(verdict.group)
     and @is_narrowest(ad, verdict.group.scope, now)
+    and every peer in verdict.group.peers { not @has_nine_better(ad, peer.ad.condition, now) }
+}
+
+// Whether there are nine sellers to compare an ad with, without going down to this condition.
+spec fn Market.has_nine_better(self, ad: Ad, than: Condition, now: Moment) -> Bool {
+  any rivals: List<Listing> {
+    @are_nine_sellers(rivals, ad, :same_or_worse, now)
+      and every rival in rivals { rival.ad.condition.grade > than.grade }
+  }
 }
 
 spec fn Market.is_narrowest(self, ad: Ad, scope: Scope, now: Moment) -> Bool {

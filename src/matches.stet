@@ -30,6 +30,7 @@ spec fn Match.is_honest(self) -> Bool {
     and @caution == verdicts.is_implausible(@ad, @group)
     and verdicts.is_median(@median, @group)
     and (@caution or 2 * @ad.price >= @median)
+    and (@caution or verdicts.is_plausible_in_each_condition(@ad.price, @group))
     and (every peer in @group { @is_like(peer.ad) and @posted - peer.posted < 336h })
 }
 

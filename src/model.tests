@@ -16,20 +16,26 @@ type Model {
 
 fn Model.last_number(self, model: Str) -> Int { @arrivals.count(other => other == model) }
 
-fn is_no_better(other: Condition, than: Condition) -> Bool {
-  other == than or than is :new or other is :used
+// Each step of widening, as its scope's name and the condition that it takes in.
+fn steps_for(condition: Condition) -> List<(Text, Condition)> {
+  worse: List<Condition> = match condition {
+    :new => [:tokunbo, :used]
+    :tokunbo => [:used]
+    :used => []
+  }
+
+  [("city", condition), ("country", condition)] + worse.map(it => ("same_or_worse", it))
 }
 
 // Returns the scope's name and the group, or none if even the widest has too few sellers.
 fn Model.group(self, ad: Ad, now: Moment) -> (Text, List<Listing>)? {
   var latest_by_seller = Map<Text, Listing>()
-  for scope in ["city", "country", "same_or_worse"] {
+  for (scope, condition) in steps_for(ad.condition) {
     for listing in @oldest_first.reversed() {
       other = listing.ad
       if other.model != ad.model or other.id == ad.id or other.seller == ad.seller { continue }
       if listing.posted + 336h <= now or latest_by_seller.has(other.seller) { continue }
-      if not is_no_better(other.condition, ad.condition) { continue }
-      if scope != "same_or_worse" and other.condition != ad.condition { continue }
+      if other.condition != condition { continue }
       if scope == "city" and other.city != ad.city { continue }
       latest_by_seller[other.seller] = listing
     }
@@ -94,10 +100,12 @@ fn post_to_both(edit market: Market, edit model: Model, ad: Ad, now: Moment) -> 
   })
 
   expect verdict.median() == median
-  alike =
-    peers.filter(peer => peer.ad.condition == ad.condition).map(peer => peer.ad.price).sorted()
-  is_low_for_condition = alike.get(alike.size / 2) is some(middle) and 2 * ad.price < middle
-  expect verdict.needs_caution == (2 * ad.price < median or is_low_for_condition)
+  is_low_for_a_condition = Condition.all.any(condition => {
+    asked = peers.filter(peer => peer.ad.condition == condition).map(peer => peer.ad.price).sorted()
+    asked.get(asked.size / 2) is some(middle) and 2 * ad.price < middle
+  })
+
+  expect verdict.needs_caution == (2 * ad.price < median or is_low_for_a_condition)
   if peers.size == 29 { "full" } else { scope }
 }
 

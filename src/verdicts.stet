@@ -1,6 +1,6 @@
 // Where an ad's price stands in its group.
 import server/store
-import ./ads { Ad, Listing, Naira }
+import ./ads { Ad, Condition, Listing, Naira }
 import ./groups { Group }
 
 // With fewer, there's no verdict, and so no bargain.
@@ -60,6 +60,17 @@ pub fn Verdict.out_of(self) -> Int { @group.peers.size + 1 }
 pub spec fn is_median(price: Int, peers: [Listing]) -> Bool {
   2 * peers.count(peer => peer.ad.price < price) <= peers.size
     and 2 * peers.count(peer => peer.ad.price <= price) > peers.size
+}
+
+// Whether a price is at least half of the median among the peers in each condition.
+pub spec fn is_plausible_in_each_condition(price: Int, peers: [Listing]) -> Bool {
+  every condition: Condition {
+    every median: Int {
+      if is_median(median, peers.filter(peer => peer.ad.condition == condition)) {
+        2 * price >= median
+      }
+    }
+  }
 }
 
 // The group's middle price, or the higher of its two middle ones.
