@@ -32,9 +32,12 @@ Its **group** is one ad from each of up to 29 other sellers of the same model, f
 |-|-|-|
 | `city` | the same | the same city |
 | `country` | the same | anywhere |
-| `same_or_worse` | the same or worse | anywhere |
+| `same_or_worse` | one worse: tokunbo for a new item, and used for a tokunbo one | anywhere |
+| `same_or_worse` again | two worse: used for a new item | anywhere |
 
-Its **rank** is 1 plus the number in the group who ask the same or less, **out of** the group and itself. It's in the cheapest 20% if `rank / out_of` is at most 20%. It carries a **caution** if it's under half of the group's **median** price, or of the median among those in its own condition. Of two middle prices, the median is the higher.
+Its **rank** is 1 plus the number in the group who ask the same or less, **out of** the group and itself. It's in the cheapest 20% if `rank / out_of` is at most 20%. It carries a **caution** if it's under half of the group's **median** price, or of the median among the group's peers in any one condition, however few. Of two middle prices, the median is the higher.
+
+Only the group's prices can raise a caution. So if nine sellers ask little for a new item, a tenth like them has no caution, whatever tokunbo ones cost.
 
 ## The protocol
 A request is a line of words, and gets one line back, in order. Matches come between the replies.
@@ -59,13 +62,14 @@ A refusal is `ERR` and a word: `arguments` for the wrong number of them, the nam
 **Posting**
 - An ad is taken, unless it's a repeat or its seller already has 200 other recent ads for that model. A repeat or a refusal changes nothing.
 - It's ranked if nine eligible sellers have ads, in the narrowest scope that has nine. Its group has every eligible seller in that scope, or else 29 of them, and only ads that are listed at the time.
+- A new item is compared with used ones only if there are fewer than nine new and tokunbo sellers together.
 - It's kept as a bargain exactly when it's in the cheapest 50%. An edit or a removal takes away that ad's bargain, and no other ad or bargain.
 - No request or background job leaves a bargain whose ad has changed or gone, gives a number out again, or adds or alters a bargain under a number that's already been given.
 
 **Each match,** as its JSON reads back:
 - Its group has at least 9 sellers, each of them once, and neither the ad itself nor its seller.
 - Its group has only the same model, within the stated scope and in no better condition, at prices that were under 14 days old.
-- The rank and the median are exact for that group. There's a caution exactly when more than double is asked by at least half of the group, or of those in it that share the ad's condition, if any do. So a price under half of the stated median always has one.
+- The rank and the median are exact for that group. There's a caution exactly when more than double is asked by at least half of the group, or of its peers in any one condition that it has. So a price always has one if it's under half of the stated median, or of any condition's median in the group.
 - Its ad, group, scope, time and number are those of the kept bargain.
 - Most of a bargain's group, and five sellers at least, ask more.
 
@@ -86,12 +90,13 @@ A refusal is `ERR` and a word: `arguments` for the wrong number of them, the nam
 - They say what a call does if it returns, and not that the broker never panics or stalls.
 
 ## What's checked as it runs
-Names, ids, prices and percents are checked as a line is parsed. A saved bargain's rank, caution and group are checked when it's read from disk.
+Names, ids, prices and percents are checked as a line is parsed. A saved bargain's rank and group are checked when it's read from disk. Its caution is worked out from that group each time it's sent.
 
 ## What's only tested
 - Which 29 sellers a busy market's group has, that it has each one's latest ad, and that a narrower scope's peers stay when it widens. These are compared with a plain model over random histories, as is what buyers get when they read slowly and resume.
 - That a connection wakes when there's a bargain, labels it with the right subscription, and uses the right time. The tests have racing feeds, buyers who come and go, and one who's cut off for reading nothing.
 - That confirmed ads, edits and removals survive crashes, power failures and disk faults.
+- That an older broker's data opens, and its bargains keep their number, group and rank.
 - That buyers who read nothing fit in memory, with every connection taken.
 - That the job frees ads and bargains when they lapse, and not before.
 - That the token isn't logged or saved, and that a near guess is refused like any other.

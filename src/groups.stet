@@ -1,6 +1,6 @@
 // Which ads another may be compared with.
 import server/store
-import ./ads { Ad, Listing }
+import ./ads { Ad, Condition, Listing }
 
 // Prices stop counting after this long.
 pub const recent: Duration = 24h * 14
@@ -8,17 +8,30 @@ pub const recent: Duration = 24h * 14
 // A busy market's group holds just its latest prices, so that it follows them as they move.
 pub const max_peers = 29
 
-// How far a comparison reaches, from the narrowest to the widest. Each is within one model.
-pub type Scope =
-  | city           // The same condition and city.
-  | country        // The same condition, in any city.
-  | same_or_worse  // The same condition or a worse one, in any city.
+// How far a comparison reaches, from the narrowest to the widest. Each is within one model. Clients
+// are told its label.
+pub table Scope   | label: Str {
+  city            | "city"           // The same condition and city.
+  country         | "country"        // The same condition, in any city.
+  down_to_tokunbo | "same_or_worse"  // Those, and for a new item, tokunbo ones.
+  same_or_worse   | "same_or_worse"  // The same condition or any worse one, in any city.
+}
 
 fn Scope.covers(self, ad: Ad, other: Ad) -> Bool {
   other.model == ad.model and match self {
     :city => other.condition == ad.condition and other.city == ad.city
     :country => other.condition == ad.condition
+    :down_to_tokunbo =>
+      other.condition == ad.condition or (ad.condition is :new and other.condition is :tokunbo)
     :same_or_worse => other.condition.grade <= ad.condition.grade
+  }
+}
+
+pub fn Scope.worst_condition(self, ad: Ad) -> Condition {
+  match self {
+    :down_to_tokunbo if ad.condition is :new => :tokunbo
+    :city | :country | :down_to_tokunbo => ad.condition
+    :same_or_worse => :used
   }
 }
 
@@ -45,6 +58,8 @@ pub spec fn is_eligible(ad: Ad, scope: Scope, now: Moment, listing: Listing) -> 
   now - listing.posted < 336h and match scope {
     :city => other.condition == ad.condition and other.city == ad.city
     :country => other.condition == ad.condition
+    :down_to_tokunbo =>
+      other.condition == ad.condition or (ad.condition is :new and other.condition is not :used)
     :same_or_worse =>
       other.condition == ad.condition or ad.condition is :new or other.condition is :used
   }
@@ -77,7 +92,8 @@ pub fn Group.new(ad: Ad, now: Moment) -> Group { Group { ad, scope: :city, now }
 pub fn Group.widen(edit self) -> Bool {
   match @scope {
     :city => @scope = :country
-    :country => @scope = :same_or_worse
+    :country if @ad.condition is :new => @scope = :down_to_tokunbo
+    :country | :down_to_tokunbo => @scope = :same_or_worse
     :same_or_worse => return false
   }
 

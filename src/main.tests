@@ -285,7 +285,7 @@ test "calling an item new doesn't escape the caution that it would get as tokunb
         == "OK rank 1 of 10 same_or_worse{if caution { " caution" } else { "" }}"
       [found] = receive("buyer") else panic("expected one match")
       expect (found.ad.price, found.caution, found.median) == (price, caution, 400_000)
-      expect "{found.scope}" == "same_or_worse"
+      expect found.scope == "same_or_worse"
       expect peer_ids(found) == ad_ids(1, 9, "tokunbo")
     }
   })
@@ -354,7 +354,7 @@ test "a bargain that an older broker kept has the same standing, and today's cau
     [found] = parse_matches(text.lines()[1..]) else panic("expected one match")
     expect (found.ad.id, found.number, found.rank, found.out_of) == ("e", 33, 1, 30)
     expect peer_ids(found) == ad_ids(0, 2, "e-tokunbo") + ad_ids(3, 28, "e-used")
-    expect "{found.scope}" == "same_or_worse"
+    expect found.scope == "same_or_worse"
     expect found.caution
   })
 }

@@ -20,14 +20,11 @@ pub type Number = Int where it >= 0
 
 data Entry { listing: Listing, number: Number }
 
-// The first four serve the scopes, and list a model's ads in order of arrival. A Text is the name
-// of a condition. Give an ad at most one key in each, or a proof can't tell which ads a walk
-// reaches.
+// The first two serve the scopes, and list a model's ads in order of arrival. A Text is the name of
+// a condition. Give an ad at most one key in each, or a proof can't tell which ads a walk reaches.
 data EntryIndexes {
   city: store.Index<(Name, Text, Name, Number)>,
   country: store.Index<(Name, Text, Number)>,
-  new_or_worse: store.Index<(Name, Number)>,
-  tokunbo_or_worse: store.Index<(Name, Number)>,
   seller: store.Index<(Name, Id)>,
   lapses: store.Due,
 }
@@ -37,8 +34,6 @@ EntryIndexes is store.Indexes<Id, Entry> {
     ad = entry.listing.ad
     @city.add((ad.model, ad.condition.name, ad.city, entry.number))
     @country.add((ad.model, ad.condition.name, entry.number))
-    @new_or_worse.add((ad.model, entry.number))
-    if ad.condition is not :new { @tokunbo_or_worse.add((ad.model, entry.number)) }
     @seller.add((ad.model, ad.seller))
     @lapses.add(entry.listing.posted + groups.recent)
   }
@@ -82,20 +77,19 @@ pub fn Market.last_number(self, model: Name) -> Number { @last_numbers.get(model
 // ## Judging
 
 // Adds the latest ad from each of the sellers who have most recently posted in the group's scope.
+// Past the country, it only looks at the condition that the scope adds, since a group that has
+// widened already has every seller in the better ones.
 fn Market.gather(self, edit group: Group) {
   claim group.ad == old group.ad and group.now == old group.now and group.scope == old group.scope
-  claim @is_gathered(group)
+  claim if @has_better_conditions(old group) { @is_gathered(group) }
   claim if @lists_peers(old group) { @lists_peers(group) }
 
   Ad { model, city, .. } = group.ad
-  condition = group.ad.condition.name
-  match (group.scope, group.ad.condition) {
-    (:city, _) => fill(edit group, @entries.all_by(it => it.city).under((model, condition, city)))
-    (:country, _) | (:same_or_worse, :used) =>
-      fill(edit group, @entries.all_by(it => it.country).under((model, condition)))
-    (:same_or_worse, :tokunbo) =>
-      fill(edit group, @entries.all_by(it => it.tokunbo_or_worse).under(model))
-    (:same_or_worse, :new) => fill(edit group, @entries.all_by(it => it.new_or_worse).under(model))
+  condition = group.scope.worst_condition(group.ad).name
+  if group.scope is :city {
+    fill(edit group, @entries.all_by(it => it.city).under((model, condition, city)))
+  } else {
+    fill(edit group, @entries.all_by(it => it.country).under((model, condition)))
   }
 }
 
@@ -113,6 +107,7 @@ fn fill<K: store.SavedKey>(
     if rows.get(id) is some(entry) { group.accounts_for(entry.listing) }
   }
 
+  claim every peer in old group.peers { group.peers.has(peer) }
   claim every peer in group.peers {
     (old group.peers).has(peer)
       or any id: Id { rows.get(id) is some(entry) and entry.listing == peer }
@@ -138,7 +133,7 @@ fn Market.judge(self, ad: Ad, now: Moment) -> Verdict? {
   var group = Group(ad, now)
   loop {
     // Each scope that has been left behind had too few sellers.
-    invariant @is_narrowest(ad, group.scope, now)
+    invariant @is_narrowest(ad, group.scope, now) and @has_better_conditions(group)
 
     @gather(edit group)
     proof if group.peers.size < 9 { too_few_sellers(self, group) }
@@ -159,6 +154,8 @@ fn Market.has_room_for(self, listing: Listing) -> Bool {
   ids = @entries.all_with_key(it => it.seller, (ad.model, ad.seller)).keys()
   counted =
     ids.filter(id => @entries.get(id) is some(entry) and groups.is_recent(entry.listing, now))
+  prove counted.all_distinct(id => id)
+  prove every id in counted { id == ad.id or @takes_quota(id, listing) }
   counted.size < max_ads_per_seller_and_model or counted.has(ad.id)
 }
 

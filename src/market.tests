@@ -7,10 +7,14 @@ fn market_of(posted: [Ad]) -> Market {
   market
 }
 
-// Returns what one scope gives by itself, with no peers from a narrower one.
+// Returns all that a scope gives, with no preference for the ad's city unless that's the scope.
 fn peer_ids(market: Market, ad: Ad, scope: Scope, now: Moment = monday) -> List<Text> {
   var group = Group(ad, now)
-  while group.scope != scope { expect group.widen() }
+  while group.scope != scope {
+    if group.scope is not :city { market.gather(edit group) }
+    expect group.widen()
+  }
+
   market.gather(edit group)
   group.peers.map(peer => peer.ad.id)
 }
@@ -28,7 +32,11 @@ test "each scope reaches further, but never to a better condition or another mod
   ad = generator("bola", 90, :tokunbo)
   expect peer_ids(market, ad, :city) == ["near"]
   expect peer_ids(market, ad, :country) == ["far", "near"]
-  expect peer_ids(market, ad, :same_or_worse) == ["worse", "far", "near"]
+  expect peer_ids(market, ad, :same_or_worse) == ["far", "near", "worse"]
+
+  new = generator("bola", 90, :new)
+  expect peer_ids(market, new, :down_to_tokunbo) == ["better", "far", "near"]
+  expect peer_ids(market, new, :same_or_worse) == ["better", "far", "near", "worse"]
 }
 
 test "a seller counts once, by their latest ad within the scope" {
@@ -42,10 +50,12 @@ test "a seller counts once, by their latest ad within the scope" {
 }
 
 test "an ad isn't compared with itself or its seller's other ads" {
-  market = market_of([generator("bola", 100), Ad { ..generator("bola", 900), id: "decoy" }])
   scope = each(Scope.all)
-  expect peer_ids(market, generator("bola", 90), scope) == []
-  expect peer_ids(market, Ad { ..generator("chidi", 90), id: "decoy" }, scope) == ["bola"]
+  condition = if scope is :down_to_tokunbo { Condition.new } else { each(Condition.all) }
+  ad = generator("bola", 90, condition)
+  market = market_of([Ad { ..ad, price: 100 }, Ad { ..ad, id: "decoy", price: 900 }])
+  expect peer_ids(market, ad, scope) == []
+  expect peer_ids(market, Ad { ..ad, id: "decoy", seller: "chidi" }, scope) == ["bola"]
 }
 
 test "a price counts for 14 days" {
@@ -92,7 +102,16 @@ test "used generators don't hide that a new one's price is implausible" {
   for (price, needs_caution) in [(199, true), (200, false)] {
     verdict = market.judge(generator("bola", price, :new), monday) else panic("it's ranked")
     expect verdict.group.peers.count(peer => peer.ad.condition is :new) == 3
-    expect verdict.needs_caution == needs_caution
+    expect verdict.needs_caution() == needs_caution
+  }
+}
+
+test "even one seller in a worse condition can raise a caution" {
+  (dear, cheap) = each((Condition.tokunbo, Condition.used), (Condition.used, Condition.tokunbo))
+  market = market_of(sellers(1, 400, dear, "kano") + sellers(8, 200, cheap, "kano"))
+  for (price, needs_caution) in [(199, true), (200, false)] {
+    verdict = market.judge(generator("bola", price, :new), monday) else panic("it's ranked")
+    expect verdict.needs_caution() == needs_caution
   }
 }
 

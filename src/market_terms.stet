@@ -95,6 +95,16 @@ spec fn Market.is_gathered(self, group: Group) -> Bool {
   }
 }
 
+// Whether a group has every eligible seller in a better condition than the worst in its scope.
+spec fn Market.has_better_conditions(self, group: Group) -> Bool {
+  every id: Id {
+    if @entries.row(id) is some(entry) {
+      entry.listing.ad.condition == group.scope.worst_condition(group.ad)
+        or group.accounts_for(entry.listing)
+    }
+  }
+}
+
 // No peer is made up, or an ad that has been edited or removed.
 spec fn Market.lists_peers(self, group: Group) -> Bool {
   not @has_numbered_ads() or every peer in group.peers { @lists(peer) }
@@ -123,8 +133,11 @@ spec fn Market.is_narrowest(self, ad: Ad, scope: Scope, now: Moment) -> Bool {
   match scope {
     :city => true
     :country => not @has_nine_sellers(ad, :city, now)
-    :same_or_worse =>
+    :down_to_tokunbo =>
       not @has_nine_sellers(ad, :city, now) and not @has_nine_sellers(ad, :country, now)
+    :same_or_worse => not @has_nine_sellers(ad, :city, now)
+      and not @has_nine_sellers(ad, :country, now)
+      and not @has_nine_sellers(ad, :down_to_tokunbo, now)
   }
 }
 

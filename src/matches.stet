@@ -1,7 +1,6 @@
 // The JSON in which a buyer is sent a bargain.
 import json { Json }
 import ./ads { Ad, Listing, Naira }
-import ./groups { Scope }
 import ./market { Bargain, Number }
 import ./verdicts
 
@@ -14,7 +13,7 @@ pub data Match is Json {
   out_of: Int,
   median: Naira,
   caution: Bool,
-  scope: Scope,
+  scope: Text,
   group: List<Listing>,
 }
 
@@ -27,7 +26,7 @@ spec fn Match.is_honest(self) -> Bool {
     })
     and @rank == 1 + @group.count(peer => peer.ad.price <= @ad.price)
     and @out_of == @group.size + 1
-    and @caution == verdicts.is_implausible(@ad, @group)
+    and @caution == verdicts.is_implausible(@ad.price, @group)
     and verdicts.is_median(@median, @group)
     and (@caution or 2 * @ad.price >= @median)
     and (@caution or verdicts.is_plausible_in_each_condition(@ad.price, @group))
@@ -37,10 +36,11 @@ spec fn Match.is_honest(self) -> Bool {
 // Whether another ad is as close to this one as the scope says.
 spec fn Match.is_like(self, other: Ad) -> Bool {
   other.model == @ad.model and match @scope {
-    :city => other.condition == @ad.condition and other.city == @ad.city
-    :country => other.condition == @ad.condition
-    :same_or_worse =>
+    "city" => other.condition == @ad.condition and other.city == @ad.city
+    "country" => other.condition == @ad.condition
+    "same_or_worse" =>
       other.condition == @ad.condition or @ad.condition is :new or other.condition is :used
+    else => false
   }
 }
 
@@ -51,7 +51,7 @@ pub fn encode(subscription: Int, bargain: Bargain) -> Text {
     and sent.number == bargain.number
     and sent.ad == bargain.verdict.group.ad
     and sent.posted == bargain.verdict.group.now
-    and sent.scope == bargain.verdict.group.scope
+    and sent.scope == bargain.verdict.group.scope.label
     and sent.group == bargain.verdict.group.peers
 
   verdict = bargain.verdict
@@ -63,8 +63,8 @@ pub fn encode(subscription: Int, bargain: Bargain) -> Text {
     rank: verdict.rank,
     out_of: verdict.out_of(),
     median: verdict.median(),
-    caution: verdict.needs_caution,
-    scope: verdict.group.scope,
+    caution: verdict.needs_caution(),
+    scope: verdict.group.scope.label,
     group: verdict.group.peers,
   })
 }

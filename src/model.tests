@@ -87,7 +87,7 @@ fn post_to_both(edit market: Market, edit model: Model, ad: Ad, now: Moment) -> 
   :ranked(verdict) = outcome else panic("the ad wasn't ranked")
   prices = peers.map(peer => Int(peer.ad.price)).sorted()
   median = prices[prices.size / 2]
-  expect verdict.group.scope.name == scope
+  expect verdict.group.scope.label == scope
   expect verdict.group.peers == peers
   place = (prices + [ad.price]).sorted().find_last_where(price => price == ad.price)
     else panic("the ad's price is in the list")
@@ -105,7 +105,7 @@ fn post_to_both(edit market: Market, edit model: Model, ad: Ad, now: Moment) -> 
     asked.get(asked.size / 2) is some(middle) and 2 * ad.price < middle
   })
 
-  expect verdict.needs_caution == (2 * ad.price < median or is_low_for_a_condition)
+  expect verdict.needs_caution() == (2 * ad.price < median or is_low_for_a_condition)
   if peers.size == 29 { "full" } else { scope }
 }
 

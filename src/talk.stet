@@ -196,8 +196,8 @@ fn post(ad: Ad) -> Text {
     :repeat => "OK repeat"
     :unranked => "OK unranked"
     :ranked(verdict) => {
-      caution = if verdict.needs_caution { " caution" } else { "" }
-      "OK rank {verdict.rank} of {verdict.out_of()} {verdict.group.scope.name}{caution}"
+      caution = if verdict.needs_caution() { " caution" } else { "" }
+      "OK rank {verdict.rank} of {verdict.out_of()} {verdict.group.scope.label}{caution}"
     }
   }
 }

@@ -13,29 +13,38 @@ pub const max_percent = 50
 pub type Verdict {
   pub readonly group: Group,
   pub readonly rank: Int,  // Counts from 1, for the cheapest.
-  pub readonly needs_caution: Bool,
 }
   claim @group.peers.size >= min_peers
 
   // A tie goes against the ad, or a price that everyone asks would be the cheapest of all.
   claim @rank == 1 + @group.peers.count(peer => peer.ad.price <= @group.ad.price)
-  claim @needs_caution == is_implausible(@group.ad, @group.peers)
 
-pub Verdict is store.Row
+// The caution isn't saved, so that a kept bargain's follows today's rule.
+pub Verdict is store.Row { removed = ["needs_caution"] }
 
-// The peers in the ad's own condition are also asked by themselves, since the low prices of worse
-// ones could hide a price that's absurd for a new item.
-pub fn is_implausible(ad: Ad, peers: [Listing]) -> Bool {
-  spec dearer = peers.count(peer => peer.ad.price > 2 * ad.price)
-  spec alike = peers.count(peer => peer.ad.condition == ad.condition)
-  spec alike_and_dearer =
-    peers.count(peer => peer.ad.condition == ad.condition and peer.ad.price > 2 * ad.price)
-  claim result
-    == ((dearer > 0 and 2 * dearer >= peers.size)
-      or (alike_and_dearer > 0 and 2 * alike_and_dearer >= alike))
+// The peers in each condition are also asked by themselves, since the low prices of worse ones
+// could hide a price that's absurd beside the better ones.
+pub fn Verdict.needs_caution(self) -> Bool {
+  claim result == is_implausible(@group.ad.price, @group.peers)
+  claim result or is_plausible_in_each_condition(@group.ad.price, @group.peers)
 
-  half_ask_over_double(ad.price, peers, _ => true)
-    or half_ask_over_double(ad.price, peers, other => other.condition == ad.condition)
+  price = @group.ad.price
+  proof plausible_by_medians(price, @group.peers)
+  half_ask_over_double(price, @group.peers, _ => true) or Condition.all.any(condition => {
+    half_ask_over_double(price, @group.peers, other => other.condition == condition)
+  })
+}
+
+// Whether more than double is asked by at least half of the peers, or of those in one condition.
+pub spec fn is_implausible(price: Int, peers: [Listing]) -> Bool {
+  dearer = peers.count(peer => peer.ad.price > 2 * price)
+  (dearer > 0 and 2 * dearer >= peers.size)
+    or any condition: Condition { is_implausible_in(condition, price, peers) }
+}
+
+spec fn is_implausible_in(condition: Condition, price: Int, peers: [Listing]) -> Bool {
+  dearer = peers.count(peer => peer.ad.condition == condition and peer.ad.price > 2 * price)
+  dearer > 0 and 2 * dearer >= peers.count(peer => peer.ad.condition == condition)
 }
 
 fn half_ask_over_double(price: Naira, peers: [Listing], is_asked: fn(Ad) -> Bool) -> Bool {
@@ -49,8 +58,7 @@ pub fn judge(take group: Group) -> Verdict? {
 
   if group.peers.size < min_peers { return none }
   rank = 1 + group.peers.count(peer => peer.ad.price <= group.ad.price)
-  needs_caution = is_implausible(group.ad, group.peers)
-  Verdict { group, rank, needs_caution }
+  Verdict { group, rank }
 }
 
 // The number of prices that the rank is among, which are the group's and the ad's own.
@@ -78,7 +86,7 @@ pub fn Verdict.median(self) -> Naira {
   claim is_median(result, @group.peers)
 
   // The median that a buyer is shown never makes a price look absurd without a caution.
-  claim if 2 * @group.ad.price < result { @needs_caution }
+  claim if 2 * @group.ad.price < result { is_implausible(@group.ad.price, @group.peers) }
 
   prices = @group.peers.map(peer => peer.ad.price).sorted()
   proof middle_is_median(@group.peers, prices)
@@ -119,4 +127,20 @@ proof fn half_ask_more(peers: [Listing], median: Int, than: Int) {
   claim if than < median { 2 * peers.count(peer => peer.ad.price > than) >= peers.size }
 
   counts_overlap(peers, peer => peer.ad.price >= median, peer => peer.ad.price <= than)
+}
+
+proof fn plausible_by_medians(price: Int, peers: [Listing]) {
+  claim is_implausible(price, peers) or is_plausible_in_each_condition(price, peers)
+
+  prove every condition: Condition {
+    every median: Int {
+      if is_median(median, peers.filter(peer => peer.ad.condition == condition))
+          and 2 * price < median {
+        is_implausible_in(condition, price, peers)
+      }
+    }
+  } by {
+    alike = peers.filter(peer => peer.ad.condition == condition)
+    if is_median(median, alike) { half_ask_more(alike, median, 2 * price) }
+  }
 }

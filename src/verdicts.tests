@@ -40,13 +40,13 @@ test "it takes twenty prices to be in the cheapest twentieth" {
 }
 
 test "a few wild prices neither cause a caution nor hide one" {
-  expect not verdict_of(90, [100, 100, 100, 100, 100, 9_000, 9_000, 9_000, 9_000]).needs_caution
-  expect verdict_of(10, [1, 1, 1, 1, 100, 100, 100, 100, 100]).needs_caution
+  expect not verdict_of(90, [100, 100, 100, 100, 100, 9_000, 9_000, 9_000, 9_000]).needs_caution()
+  expect verdict_of(10, [1, 1, 1, 1, 100, 100, 100, 100, 100]).needs_caution()
 }
 
 test "a caution is for a price under half of the median" (more: List<Naira>) {
   others = nine + more
   median = verdict_of(1, others).median()
-  if median > 2 { expect verdict_of((median - 1) / 2, others).needs_caution }
-  expect not verdict_of((median + 1) / 2, others).needs_caution
+  if median > 2 { expect verdict_of((median - 1) / 2, others).needs_caution() }
+  expect not verdict_of((median + 1) / 2, others).needs_caution()
 }

@@ -47,9 +47,11 @@ class Client:
         assert len({each["seller"] for each in peers + [ad]}) == len(peers) + 1 == match["out_of"]
         assert all(peer["id"] != ad["id"] and peer["model"] == ad["model"] for peer in peers)
         assert match["rank"] == 1 + sum(peer["price"] <= ad["price"] for peer in peers)
-        alike = [peer["price"] for peer in peers if peer["condition"] == ad["condition"]]
-        usual = max(match["median"], statistics.median_high(alike or [0]))
-        assert match["caution"] == (2 * ad["price"] < usual)
+        medians = [match["median"]] + [
+            statistics.median_high(peer["price"] for peer in peers if peer["condition"] == condition)
+            for condition in {peer["condition"] for peer in peers}
+        ]
+        assert match["caution"] == (2 * ad["price"] < max(medians))
         return match
 
 
