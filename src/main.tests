@@ -401,6 +401,43 @@ test "a bargain and an ad last until their final minute" {
   })
 }
 
+// ## A clock that was fast
+
+const year = day * 365
+
+test "a price that's dated exactly a day ahead counts, and one that's further ahead doesn't" {
+  with_broker(() => {
+    sign_in("feed")
+    sellers_ask(1, 9, "gen-f", "used", 400_000)
+    expect send("buyer", "SUB gen-f * * 20") == "OK 1 9"
+    _ = send("feed", "AD probe bola gen-f used lagos 1")
+    [probe] = receive("buyer") else panic("expected one match")
+
+    (further, reply) = each((0ms, "OK rank 1 of 10 city"), (1ms, "OK unranked"))
+    move_clock(probe.group[0].posted - day - further - Moment.from_ms(checkpoint().at))
+    expect send("feed", "AD f bola gen-f used lagos 300000") == reply
+  })
+}
+
+// While the clock is a year fast, nine sellers ask 400,000, and a tenth has a bargain.
+fn post_a_year_ahead() {
+  sign_in("feed")
+  move_clock(year)
+  sellers_ask(1, 9, "gen-g", "used", 400_000)
+  expect send("feed", "AD cheap chidi gen-g used lagos 300000") == "OK rank 1 of 10 city"
+}
+
+test "what arrived while the clock was a year fast has lapsed once it's put right" {
+  with_broker(() => {
+    post_a_year_ahead()
+    move_clock(-year)
+    expect send("buyer", "SUB gen-g * * 20 0") == "OK 1 0"
+    expect send("feed", "AD g bola gen-g used lagos 250000") == "OK unranked"
+    expect send("feed", "AD used-1 s1 gen-g used lagos 400000") == "OK unranked"
+    expect receive("buyer") == []
+  })
+}
+
 // ## Connections
 
 test "a line may have 1,024 bytes" {

@@ -64,6 +64,12 @@ test "a price counts for 14 days" {
   expect peer_ids(market, generator("bola", 90), :city, monday + 24h * 14) == []
 }
 
+test "a price counts if it's dated up to a day ahead" {
+  market = market_of([generator("ade", 100)])
+  expect peer_ids(market, generator("bola", 90), :city, monday - 24h) == ["ade"]
+  expect peer_ids(market, generator("bola", 90), :city, monday - 24h - 1ms) == []
+}
+
 test "a busy market's group is its latest 29 sellers" {
   market = market_of(List.filled_by(40, i => generator("s{i}", 100)))
   expect peer_ids(market, generator("bola", 90), :city) == List.filled_by(29, i => "s{39 - i}")
@@ -170,6 +176,16 @@ test "lapsed ads take up no quota, even before the job has freed them" {
 
   // A lapsed ad that's sent again is a new one, so it needs room too.
   expect market.post(Listing { ad: Ad { ..ad, id: "a7" }, posted: later }) fails :quota
+}
+
+test "an ad that's dated over a day ahead is no repeat, and takes up no quota" {
+  ad = generator("dealer", 100)
+  var market = market_of(List.filled_by(200, i => Ad { ..ad, id: "a{i}" }))
+  known = Ad { ..ad, id: "a7" }
+  expect market.post(Listing { ad: known, posted: monday - 24h }) is :repeat
+  expect market.post(Listing { ad, posted: monday - 24h }) fails :quota
+  expect market.post(Listing { ad, posted: monday - 24h - 1ms }) is :unranked
+  expect market.post(Listing { ad: known, posted: monday - 24h - 1ms }) is :unranked
 }
 
 test "when a seller's latest ad is removed, their earlier one counts again" {

@@ -69,3 +69,9 @@ test "a bargain isn't sent once it's removed, edited or a day old" {
   expect all_matches(state, cheapest_fifth, monday + 24h - 1ms) == ["kept"]
   expect all_matches(state, cheapest_fifth, monday + 24h) == []
 }
+
+test "a bargain isn't sent if it's dated over a day ahead" {
+  state = market_with([generator("ahead", 100)])
+  expect all_matches(state, cheapest_fifth, monday - 24h) == ["ahead"]
+  expect all_matches(state, cheapest_fifth, monday - 24h - 1ms) == []
+}
