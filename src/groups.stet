@@ -55,7 +55,7 @@ pub fn is_peer(ad: Ad, scope: Scope, other: Ad) -> Bool {
 pub spec fn is_eligible(ad: Ad, scope: Scope, now: Moment, listing: Listing) -> Bool {
   other = listing.ad
   if other.id == ad.id or other.seller == ad.seller or other.model != ad.model { return false }
-  now - listing.posted < 336h and match scope {
+  -24h <= now - listing.posted < 336h and match scope {
     :city => other.condition == ad.condition and other.city == ad.city
     :country => other.condition == ad.condition
     :down_to_tokunbo =>

@@ -165,7 +165,7 @@ pub fn Market.post(edit self, listing: Listing) -> Outcome {
   spec was = old self
   spec is_repeat = was.entries.row(listing.ad.id) is some(known)
     and known.listing.ad == listing.ad
-    and listing.posted - known.listing.posted < 336h
+    and -24h <= listing.posted - known.listing.posted < 336h
 
   // Only a repeat or a full quota keeps an ad out, and neither changes anything.
   claim (succeeds and result is :repeat) == is_repeat

@@ -110,6 +110,14 @@ spec fn Market.lists_peers(self, group: Group) -> Bool {
   not @has_numbered_ads() or every peer in group.peers { @lists(peer) }
 }
 
+// No price is 14 days old, or dated more than a day ahead. Group can't claim this itself, since it
+// would refuse to read a bargain that an older broker kept.
+spec fn has_current_prices(group: Group) -> Bool {
+  every peer in group.peers {
+    group.now - peer.posted < 336h and peer.posted - group.now <= 24h
+  }
+}
+
 // An ad is ranked if any scope has nine sellers, and no scope is wider than it has to be.
 spec fn Market.is_judged(self, ad: Ad, now: Moment, outcome: Verdict?) -> Bool {
   verdict = outcome else return not @has_nine_sellers(ad, :same_or_worse, now)
@@ -117,6 +125,7 @@ spec fn Market.is_judged(self, ad: Ad, now: Moment, outcome: Verdict?) -> Bool {
     and verdict.group.now == now
     and @is_gathered(verdict.group)
     and @lists_peers(verdict.group)
+    and has_current_prices(verdict.group)
     and @is_narrowest(ad, verdict.group.scope, now)
     and every peer in verdict.group.peers { not @has_nine_better(ad, peer.ad.condition, now) }
 }
@@ -156,7 +165,8 @@ proof fn too_few_sellers(market: Market, group: Group) {
 
 // ## Posting
 
-// Whether the seller has 200 other ads for this model, all under 14 days old.
+// Whether the seller has 200 other ads for this model, all under 14 days old and at most a day
+// ahead.
 spec fn Market.has_full_quota(self, listing: Listing) -> Bool {
   any ids: List<Id> {
     ids.size >= 200 and ids.all_distinct(id => id) and every id in ids { @takes_quota(id, listing) }
@@ -168,5 +178,5 @@ spec fn Market.takes_quota(self, id: Id, listing: Listing) -> Bool {
     and @entries.row(id) is some(entry)
     and entry.listing.ad.seller == listing.ad.seller
     and entry.listing.ad.model == listing.ad.model
-    and listing.posted - entry.listing.posted < 336h
+    and -24h <= listing.posted - entry.listing.posted < 336h
 }

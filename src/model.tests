@@ -16,6 +16,10 @@ type Model {
 
 fn Model.last_number(self, model: Str) -> Int { @arrivals.count(other => other == model) }
 
+fn has_lapsed(listing: Listing, lifetime: Duration, now: Moment) -> Bool {
+  listing.posted + lifetime <= now or listing.posted > now + 24h
+}
+
 // Each step of widening, as its scope's name and the condition that it takes in.
 fn steps_for(condition: Condition) -> List<(Text, Condition)> {
   worse: List<Condition> = match condition {
@@ -34,7 +38,7 @@ fn Model.group(self, ad: Ad, now: Moment) -> (Text, List<Listing>)? {
     for listing in @oldest_first.reversed() {
       other = listing.ad
       if other.model != ad.model or other.id == ad.id or other.seller == ad.seller { continue }
-      if listing.posted + 336h <= now or latest_by_seller.has(other.seller) { continue }
+      if has_lapsed(listing, 336h, now) or latest_by_seller.has(other.seller) { continue }
       if other.condition != condition { continue }
       if scope == "city" and other.city != ad.city { continue }
       latest_by_seller[other.seller] = listing
@@ -61,7 +65,7 @@ fn Model.owed(self, wish: Wish, after: Int, now: Moment) -> List<Ranked> {
       and (wish.city else ad.city) == ad.city
       and it.rank <= it.out_of * wish.percent / 100
       and it.number > after
-      and now < it.listing.posted + 24h
+      and not has_lapsed(it.listing, 24h, now)
   })
 }
 
@@ -71,7 +75,7 @@ fn Model.owed(self, wish: Wish, after: Int, now: Moment) -> List<Ranked> {
 fn post_to_both(edit market: Market, edit model: Model, ad: Ad, now: Moment) -> Text {
   listing = Listing { ad, posted: now }
   outcome = market.post(listing)
-  if model.oldest_first.any(known => known.ad == ad and known.posted + 336h > now) {
+  if model.oldest_first.any(known => known.ad == ad and not has_lapsed(known, 336h, now)) {
     expect outcome is :repeat
     return "repeat"
   }

@@ -54,7 +54,7 @@ spec fn suits(wish: Wish, verdict: Verdict) -> Bool {
 }
 
 spec fn is_owed(wish: Wish, verdict: Verdict, now: Moment) -> Bool {
-  suits(wish, verdict) and now - verdict.group.now < 24h
+  suits(wish, verdict) and -24h <= now - verdict.group.now < 24h
 }
 
 // Moves on by one of the model's bargains, and returns it if it's to be sent.
@@ -65,7 +65,7 @@ pub fn Subscription.advance(edit self, market: Market, now: Moment) -> Bargain? 
     old @position < bargain.number and bargain.number == @position
   }
 
-  // It's a kept bargain, under a day old, that the buyer asked for.
+  // It's a kept bargain, under a day old and at most a day ahead, that the buyer asked for.
   claim if result is some(bargain) {
     market.bargain_at(@wish.model, bargain.number) == bargain.verdict
       and is_owed(@wish, bargain.verdict, now)
