@@ -5,7 +5,6 @@ SPEC.md is a short brief, so these are choices that the owner may want to change
 - **How recent, and how few?** A price is recent for 14 days. A group is one ad each from up to 29 other sellers, and fewer than 9 is too few.
 - **How far may a comparison widen?** From the ad's city to the whole country, and then by one worse condition at a time. It never takes in a better condition or another model, since either would make an ordinary price look cheap. So "a kind of generator" is one model.
 - **What's implausibly low?** A price is, if it's under half of its group's median, or of the median among its peers in any one condition, however few.
-- **What if the clock was ahead?** Ads that arrived then count for that much longer, which breaks rule 5. After a clock that was a year fast, 300-day-old prices still make a bargain. The alternative is to drop ads that are dated in the future, but then a clock that's wrongly behind would empty the market, as one that's 14 days ahead already does.
 - **Should a request carry the ad's version?** It doesn't, so the broker takes a resent older price, or a resent ad that has since been removed, for news, and alerts buyers again. README.md tells the site how to avoid that. With versions the broker could ignore them itself.
 - **Should buyers be limited?** Anyone may subscribe, stay connected for good and ask for the day's bargains again and again. 2,000 connections with 50 subscriptions each to one model slowed its ads from 0.3 ms to 70 ms each, and 500 that were catching up slowed every ad to 80 ms. Buyers who take every connection also lock out a feed at their own address, as behind a shared proxy. The alternatives are accounts or a rate for buyers, and a port of its own for the feed.
 - **What if older data is restored?** The broker refuses a log that's damaged in the middle. But it starts from an old backup, a log that's cut short or an empty folder (unless `DATA_THERE=1`), and then gives numbers out again. A buyer who resumes gets `ERR after`, or misses the bargains up to their old number. The alternative is a number that also says which history it's from.
@@ -20,6 +19,7 @@ SPEC.md is a short brief, so these are choices that the owner may want to change
 6. If a price is under half the median of the group that I'm sent, or of any condition in it, it comes with a caution.
 7. I'm sent the bargains that I subscribed to, once for each subscription, and no others.
 8. A new item is compared with used ones only when new and tokunbo sellers together are too few.
+9. No price counts that's 14 days old, or dated more than a day ahead.
 
 ## Other rules
 - An ad is judged once, when it arrives. Later prices don't make it a bargain or take that back, and an unranked ad isn't judged again when peers turn up.

@@ -39,6 +39,9 @@ Its **rank** is 1 plus the number in the group who ask the same or less, **out o
 
 Only the group's prices can raise a caution. So if nine sellers ask little for a new item, a tenth like them has no caution, whatever tokunbo ones cost.
 
+### If the clock is wrong
+An ad or a kept bargain that's dated more than 24 hours ahead of the broker's clock has lapsed, just as an old one has. Such an ad is in no new group, takes no quota, and is a new ad if it's sent again. Such a bargain isn't sent.
+
 ## The protocol
 A request is a line of words, and gets one line back, in order. Matches come between the replies.
 
@@ -60,8 +63,8 @@ A refusal is `ERR` and a word: `arguments` for the wrong number of them, the nam
 
 ## What's proved
 **Posting**
-- An ad is taken, unless it's a repeat or its seller already has 200 other recent ads for that model. A repeat or a refusal changes nothing.
-- It's ranked if nine eligible sellers have ads, in the narrowest scope that has nine. Its group has every eligible seller in that scope, or else 29 of them, and only ads that are listed at the time.
+- An ad is taken, unless it's a repeat or its seller already has 200 other recent ads for that model. A repeat or a refusal changes nothing. An ad that's 14 days old, or dated more than a day ahead, is neither a repeat nor part of that quota.
+- It's ranked if nine eligible sellers have ads, in the narrowest scope that has nine. Its group has every eligible seller in that scope, or else 29 of them, and only ads that are listed at the time, under 14 days old and dated at most a day ahead.
 - A new item is compared with used ones only if there are fewer than nine new and tokunbo sellers together.
 - It's kept as a bargain exactly when it's in the cheapest 50%. An edit or a removal takes away that ad's bargain, and no other ad or bargain.
 - No request or background job leaves a bargain whose ad has changed or gone, gives a number out again, or adds or alters a bargain under a number that's already been given.
@@ -75,7 +78,7 @@ A refusal is `ERR` and a word: `arguments` for the wrong number of them, the nam
 
 **Subscriptions**
 - A subscription starts just after the number that it's given, or else with the next ad.
-- It yields only kept bargains, under a day old, of the model, condition, city and percent that it asked for. Their numbers only rise, so it yields none twice.
+- It yields only kept bargains, under a day old and dated at most a day ahead, of the model, condition, city and percent that it asked for. Their numbers only rise, so it yields none twice.
 - It passes over no such bargain. While it's behind, each step moves it on, and once it has caught up, none is left.
 - Each bargain that it yields is written to the connection as one `MATCH`, unless the connection ends first.
 
@@ -86,7 +89,7 @@ A refusal is `ERR` and a word: `arguments` for the wrong number of them, the nam
 ### Where the proofs stop
 - They take the word of Stet's libraries for the store's tables and indexes, for checking tokens, and for sending bytes.
 - They cover a market that began empty and has only been changed by the broker. Nothing checks at startup that the saved ads, bargains and numbers agree with each other.
-- They take the time as they're given it, so a price that's dated in the future passes for recent. They take a seller's id as the site gives it.
+- They take the time as they're given it, and an ad's age by its date. They take a seller's id as the site gives it.
 - They say what a call does if it returns, and not that the broker never panics or stalls.
 
 ## What's checked as it runs

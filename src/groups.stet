@@ -5,6 +5,10 @@ import ./ads { Ad, Condition, Listing }
 // Prices stop counting after this long.
 pub const recent: Duration = 24h * 14
 
+// An ad or a bargain has also lapsed if it's dated further ahead than this. The clock was wrong
+// then or is now, so its age isn't known.
+pub const max_ahead: Duration = 24h
+
 // A busy market's group holds just its latest prices, so that it follows them as they move.
 pub const max_peers = 29
 
@@ -35,7 +39,9 @@ pub fn Scope.worst_condition(self, ad: Ad) -> Condition {
   }
 }
 
-pub fn is_recent(listing: Listing, now: Moment) -> Bool { now - listing.posted < recent }
+pub fn is_recent(listing: Listing, now: Moment) -> Bool {
+  -max_ahead <= now - listing.posted < recent
+}
 
 // The seller's other ads are left out too, or a costly decoy could make this one look cheap.
 pub fn is_peer(ad: Ad, scope: Scope, other: Ad) -> Bool {

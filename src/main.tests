@@ -359,6 +359,16 @@ test "a bargain that an older broker kept has the same standing, and today's cau
   })
 }
 
+test "a bargain that an older broker judged by prices from the future keeps its group" {
+  with_older_data(() => {
+    text = send("buyer", "SUB gen-h * * 20 0")
+    expect parse_matches(text.lines()[1..]).map(peer_ids) == [ad_ids(0, 8, "h-used")]
+
+    sign_in("feed")
+    expect send("feed", "AD later chidi gen-h used lagos 250000") == "OK unranked"
+  })
+}
+
 // ## Lapsing
 
 // Only a row that's really gone stays gone when the clock is put back.
@@ -414,8 +424,10 @@ test "a price that's dated exactly a day ahead counts, and one that's further ah
     [probe] = receive("buyer") else panic("expected one match")
 
     (further, reply) = each((0ms, "OK rank 1 of 10 city"), (1ms, "OK unranked"))
-    move_clock(probe.group[0].posted - day - further - Moment.from_ms(checkpoint().at))
+    arrival = probe.group[0].posted - day - further
+    move_clock(arrival - 1ms - Moment.from_ms(checkpoint().at))  // A scene's line takes 1 ms.
     expect send("feed", "AD f bola gen-f used lagos 300000") == reply
+    expect receive("buyer").all(found => found.posted == arrival)
   })
 }
 

@@ -83,6 +83,7 @@ fn Market.gather(self, edit group: Group) {
   claim group.ad == old group.ad and group.now == old group.now and group.scope == old group.scope
   claim if @has_better_conditions(old group) { @is_gathered(group) }
   claim if @lists_peers(old group) { @lists_peers(group) }
+  claim if has_current_prices(old group) { has_current_prices(group) }
 
   Ad { model, city, .. } = group.ad
   condition = group.scope.worst_condition(group.ad).name
@@ -107,6 +108,7 @@ fn fill<K: store.SavedKey>(
     if rows.get(id) is some(entry) { group.accounts_for(entry.listing) }
   }
 
+  claim if has_current_prices(old group) { has_current_prices(group) }
   claim every peer in old group.peers { group.peers.has(peer) }
   claim every peer in group.peers {
     (old group.peers).has(peer)
@@ -134,6 +136,7 @@ fn Market.judge(self, ad: Ad, now: Moment) -> Verdict? {
   loop {
     // Each scope that has been left behind had too few sellers.
     invariant @is_narrowest(ad, group.scope, now) and @has_better_conditions(group)
+    invariant has_current_prices(group)
 
     @gather(edit group)
     proof if group.peers.size < 9 { too_few_sellers(self, group) }
@@ -251,7 +254,9 @@ pub fn Market.remove(edit self, id: Id) {
 // An ad that's cheap enough for some subscription, as it was judged when it arrived.
 pub data Bargain { number: Number, verdict: Frozen<Verdict> }
 
-pub fn Bargain.is_fresh(self, now: Moment) -> Bool { now - @verdict.group.now < bargain_lifetime }
+pub fn Bargain.is_fresh(self, now: Moment) -> Bool {
+  -groups.max_ahead <= now - @verdict.group.now < bargain_lifetime
+}
 
 pub fn Market.next_bargain(self, model: Name, after: Number) -> Bargain? {
   claim if result is some(bargain) {
