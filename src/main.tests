@@ -447,6 +447,14 @@ test "what arrived while the clock was a year fast has lapsed once it's put righ
     expect send("feed", "AD g bola gen-g used lagos 250000") == "OK unranked"
     expect send("feed", "AD used-1 s1 gen-g used lagos 400000") == "OK unranked"
     expect receive("buyer") == []
+
+    // They don't come back with their date.
+    wait(1h, jumps: 10)
+    move_clock(year)
+    expect send("returning", "SUB gen-g * * 20 0") == "OK 1 0"
+    move_clock(day)
+    expect send("feed", "AD later dayo gen-g used lagos 250000") == "OK unranked"
+    expect send("next", "SUB gen-g * * 20") == "OK 1 13"
   })
 }
 
