@@ -3,7 +3,7 @@ import json
 import net
 import tasks
 import server/scenarios {
-  checkpoint, close, count_writes_containing, day, move_clock, power_loss, send_sigterm,
+  checkpoint, close, count_writes_containing, day, kill, move_clock, power_loss, send_sigterm,
   set_disk_fault, start, wait, write_bytes, write_bytes_until,
 }
 import ./matches { Match }
@@ -455,6 +455,43 @@ test "what arrived while the clock was a year fast has lapsed once it's put righ
     move_clock(day)
     expect send("feed", "AD later dayo gen-g used lagos 250000") == "OK unranked"
     expect send("next", "SUB gen-g * * 20") == "OK 1 13"
+  })
+}
+
+// How many minutes fast the clock is for each of several ads, from none to four days.
+type Lead = Int where 0 <= it <= 5_760
+type Leads = List<Lead> where it.size <= 6
+
+test "an hour after the clock is put right, just the ads over a day ahead are gone for good" (
+  drawn: Leads,
+  is_restarted: Bool,
+) {
+  set_time_limit(120s)
+  leads = (drawn + [1_440, 1_441]).sorted()
+  with_broker(() => {
+    sign_in("feed")
+    var fast_by = 0s
+    for i, lead in leads {
+      move_clock(1m * lead - fast_by)
+      fast_by = 1m * lead
+      expect send("feed", "AD a{i} s{i} firman used lagos 100") == "OK unranked"
+    }
+
+    if is_restarted { kill() }
+    move_clock(-fast_by)
+    if is_restarted { start([]) }
+    wait(10s)
+    wait(1h, jumps: 10)
+
+    power_loss()
+    move_clock(fast_by)
+    start([])
+    sign_in("after")
+    expect send("buyer", "SUB firman * * 20") == "OK 1 {leads.size}"
+    for i, lead in leads {
+      expect send("after", "AD a{i} s{i} firman used lagos 100")
+        == if lead > 1_440 { "OK unranked" } else { "OK repeat" }
+    }
   })
 }
 
