@@ -42,6 +42,10 @@ Only the group's prices can raise a caution. So if nine sellers ask little for a
 ### If the clock is wrong
 An ad or a kept bargain that's dated more than 24 hours ahead of the broker's clock has lapsed, just as an old one has. Such an ad is in no new group, takes no quota, and is a new ad if it's sent again. Such a bargain isn't sent.
 
+The broker looks for them as it starts and once a second, and removes them. So by the time that it has run for an hour on that clock, they're gone for good, and don't count again when their date comes. Their numbers aren't given out again. It can't tell which clock was right, so there are two limits:
+- A clock that was up to a day fast lets prices count for that much longer.
+- A clock that's set back by more than a day loses the ads that are then over a day ahead, even if it's soon put right. The site must send them again.
+
 ## The protocol
 A request is a line of words, and gets one line back, in order. Matches come between the replies.
 
@@ -67,6 +71,7 @@ A refusal is `ERR` and a word: `arguments` for the wrong number of them, the nam
 - It's ranked if nine eligible sellers have ads, in the narrowest scope that has nine. Its group has every eligible seller in that scope, or else 29 of them, and only ads that are listed at the time, under 14 days old and dated at most a day ahead.
 - A new item is compared with used ones only if there are fewer than nine new and tokunbo sellers together.
 - It's kept as a bargain exactly when it's in the cheapest 50%. An edit or a removal takes away that ad's bargain, and no other ad or bargain.
+- Each step of the job that removes ads dated over a day ahead takes at least one, if there are any, and no other ad.
 - No request or background job leaves a bargain whose ad has changed or gone, gives a number out again, or adds or alters a bargain under a number that's already been given.
 
 **Each match,** as its JSON reads back:
@@ -84,7 +89,7 @@ A refusal is `ERR` and a word: `arguments` for the wrong number of them, the nam
 
 **Output.** Each reply or match is handed to the network before the next is written, and before another write is saved.
 
-**Access.** A connection can't change the market until a token that it sent has been accepted. The only other changes are made by the job that frees lapsed rows.
+**Access.** A connection can't change the market until a token that it sent has been accepted. The only other changes are made by the jobs that free lapsed rows.
 
 ### Where the proofs stop
 - They take the word of Stet's libraries for the store's tables and indexes, for checking tokens, and for sending bytes.
@@ -101,6 +106,6 @@ Names, ids, prices and percents are checked as a line is parsed. A saved bargain
 - That confirmed ads, edits and removals survive crashes, power failures and disk faults.
 - That an older broker's data opens, and its bargains keep their number, group and rank.
 - That buyers who read nothing fit in memory, with every connection taken.
-- That the job frees ads and bargains when they lapse, and not before.
+- That the jobs run: ads and bargains are freed when they lapse, and not before, and those from a fast clock are gone within the hour, through restarts and disk faults.
 - That the token isn't logged or saved, and that a near guess is refused like any other.
 - Parsing, the replies' wording, `ERR busy`, timeouts, and that the quotas are enforced.

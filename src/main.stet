@@ -8,6 +8,7 @@ import tasks
 import server/config
 import server/jobs
 import server/listener
+import server/rules
 import server/saved_state
 import ./market { database }
 import ./talk
@@ -28,7 +29,31 @@ fn remove_lapsed_rows() {
       state => state.bargain_lapses(),
       (state, _, key) => state.drop_bargain(key),
     ),
+    watch_for_future_ads,
   )
+}
+
+// Removes the ads that arrived while the clock was fast, before their date comes. This sleeps by
+// the steady clock, since `jobs` would wait for a date that may now be a year away.
+fn watch_for_future_ads() {
+  loop {
+    pause = remove_future_ads()
+    if tasks.sleep(pause) is not :woke { return }
+  }
+}
+
+// Removes a batch, and returns how long to wait before looking again.
+fn remove_future_ads() -> Duration {
+  if database.state().future_ads(Clock.now()).is_empty() { return 1s }
+  has_removed = database.change(
+    rules.no_caller(),
+    (state, tx) => state.remove_future_ads(tx.now),
+  ) catch failure {
+    Log.line("can't remove the ads that are dated in the future: {failure}")
+    return 1m
+  }
+
+  if has_removed { 0s } else { 1s }
 }
 
 fn serve(address: net.Address, feed_tokens: config.Tokens) {

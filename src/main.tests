@@ -4,7 +4,7 @@ import net
 import tasks
 import server/scenarios {
   checkpoint, close, count_writes_containing, day, kill, move_clock, power_loss, send_sigterm,
-  set_disk_fault, start, wait, write_bytes, write_bytes_until,
+  set_disk_fault, start, stored_rows, wait, write_bytes, write_bytes_until,
 }
 import ./matches { Match }
 
@@ -455,6 +455,55 @@ test "what arrived while the clock was a year fast has lapsed once it's put righ
     move_clock(day)
     expect send("feed", "AD later dayo gen-g used lagos 250000") == "OK unranked"
     expect send("next", "SUB gen-g * * 20") == "OK 1 13"
+  })
+}
+
+test "whatever fails, ads from a fast clock are removed, while feeds post and renew them" {
+  with_broker(() => {
+    post_a_year_ahead()
+    sign_in("backup")
+    replies = simulate(() => {
+      move_clock(-year)
+      tasks.map([1, 2], i => {
+        wait(400ms * i)
+        send(["feed", "backup"][i - 1], "AD used-{i} s{i} gen-g used lagos 400000")
+      })
+    })
+
+    wait(2m)
+    sign_in("again")
+    for i, reply in replies {
+      retry = send("again", "AD used-{i + 1} s{i + 1} gen-g used lagos 400000")
+      if reply.starts_with("OK") { expect (reply, retry) == ("OK unranked", "OK repeat") }
+    }
+
+    expect stored_rows("entries").size == 2 and stored_rows("bargains").is_empty()
+  })
+}
+
+test "ads from a fast clock are removed once a failed disk is mended" {
+  with_broker(() => {
+    post_a_year_ahead()
+    since = checkpoint()
+    set_disk_fault(:error)
+    move_clock(-year)
+    wait(5s)
+    expect since.was_logged("can't remove the ads that are dated in the future")
+    set_disk_fault(:ok)
+    wait(2m)
+    expect stored_rows("entries").is_empty()
+  })
+}
+
+test "ads still lapse after 14 days once a fast clock has been put right" {
+  with_broker(() => {
+    post_a_year_ahead()
+    move_clock(-year)
+    expect send("feed", "AD g bola gen-g used lagos 250000") == "OK unranked"
+    wait(10s)
+    expect stored_rows("entries").size == 1
+    visit_the_future(day * 14)
+    expect stored_rows("entries").is_empty()
   })
 }
 

@@ -15,6 +15,9 @@ const max_ads_per_seller_and_model = 200
 // How long a bargain waits for a buyer who's behind or disconnected.
 const bargain_lifetime: Duration = 24h
 
+// Posts wait for a change, so the job that removes ads from the future takes this many at a time.
+const removals_per_change = 500
+
 // A model's ads are numbered from 1 as they arrive. That orders them even if the clock is set back.
 pub type Number = Int where it >= 0
 
@@ -26,6 +29,7 @@ data EntryIndexes {
   city: store.Index<(Name, Text, Name, Number)>,
   country: store.Index<(Name, Text, Number)>,
   seller: store.Index<(Name, Id)>,
+  posted: store.Index<Moment>,
   lapses: store.Due,
 }
 
@@ -35,6 +39,7 @@ EntryIndexes is store.Indexes<Id, Entry> {
     @city.add((ad.model, ad.condition.name, ad.city, entry.number))
     @country.add((ad.model, ad.condition.name, entry.number))
     @seller.add((ad.model, ad.seller))
+    @posted.add(entry.listing.posted)
     @lapses.add(entry.listing.posted + groups.recent)
   }
 }
@@ -283,3 +288,43 @@ pub fn Market.ad_lapses(self) -> store.Times<Id> { @entries.times(it => it.lapse
 pub fn Market.bargain_lapses(self) -> store.Times<BargainKey> { @bargains.times(it => it.lapses) }
 
 pub fn Market.drop_bargain(edit self, key: BargainKey) { @bargains.remove(key) }
+
+// The first batch of ads that are dated too far ahead. Those that are nearest to counting again
+// come first.
+pub fn Market.future_ads(self, now: Moment) -> List<Id> {
+  claim every id in result { @is_from_the_future(id, now) }
+  claim if result.is_empty() {
+    every id: Id { not @is_from_the_future(id, now) }
+  }
+
+  var ids = List<Id>()
+  for row in @entries.all_by(it => it.posted).after(now + groups.max_ahead) {
+    ids.push(row.key())
+    if ids.size == removals_per_change { break }
+  }
+
+  ids
+}
+
+// Removes a batch of those ads with their bargains, and returns false if there were none.
+pub fn Market.remove_future_ads(edit self, now: Moment) -> Bool {
+  // No other ad is touched.
+  claim every id: Id {
+    (old self).is_from_the_future(id, now) or @entries.row(id) == (old @entries).row(id)
+  }
+
+  claim if result {
+    any id: Id {
+      (old self).is_from_the_future(id, now) and @entries.row(id) is none
+    }
+  } else {
+    every id: Id { not @is_from_the_future(id, now) }
+  }
+
+  claim if (old self).is_valid() { @is_valid() }
+  claim @follows(old self)
+
+  ids = @future_ads(now)
+  for id in ids { @remove(id) }
+  not ids.is_empty()
+}

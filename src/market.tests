@@ -193,3 +193,25 @@ test "when a seller's latest ad is removed, their earlier one counts again" {
   market.remove("later")
   expect peer_ids(market, generator("bola", 90), :city) == ["ade"]
 }
+
+// ## Lapsing
+
+test "ads from the future are removed in batches, with their bargains but not their numbers" {
+  var market = market_of(sellers(9, 200, :used, "lagos"))
+  for i, ad in sellers(600, 200, :used, "kano") {
+    _ = market.post(Listing { ad: Ad { ..ad, price: 1_000 - i }, posted: monday + 1ms })
+  }
+
+  expect market.next_bargain("firman", 0) is not none
+  expect not market.remove_future_ads(monday + 1ms - 24h)
+
+  now = monday - 24h
+  for left in [109, 9] {
+    expect market.remove_future_ads(now)
+    expect market.entries.size() == left
+  }
+
+  expect not market.remove_future_ads(now)
+  expect market.next_bargain("firman", 0) is none
+  expect market.last_number("firman") == 609
+}

@@ -180,3 +180,9 @@ spec fn Market.takes_quota(self, id: Id, listing: Listing) -> Bool {
     and entry.listing.ad.model == listing.ad.model
     and -24h <= listing.posted - entry.listing.posted < 336h
 }
+
+// ## Lapsing
+
+spec fn Market.is_from_the_future(self, id: Id, now: Moment) -> Bool {
+  @entries.row(id) is some(entry) and entry.listing.posted - now > 24h
+}

@@ -202,6 +202,14 @@ fn run_history(seed: u64, steps: Size) -> Set<Text> {
       else => 0s
     }
 
+    // The job runs late, so some ads from the future are gone before their date, and some aren't.
+    if rng.below(20) == 0 {
+      while market.remove_future_ads(now) { outcomes.add("removed from the future") }
+      for listing in model.oldest_first.filter(it => it.posted > now + 24h) {
+        model.remove(listing.ad.id)
+      }
+    }
+
     var ad = if rng.below(10) == 0 and rng.choice(model.oldest_first) is some(known) {
       copy known.ad
     } else {
@@ -231,7 +239,15 @@ test "the market and its buyers agree with plain lists, in histories that reach 
   set_time_limit(120s)
   outcomes = run_history(u64(each(0..10)), 1_500)
   expect outcomes.keys().sorted() == [
-    "city", "country", "full", "repeat", "resumed", "same_or_worse", "sent", "sent at 50%",
+    "city",
+    "country",
+    "full",
+    "removed from the future",
+    "repeat",
+    "resumed",
+    "same_or_worse",
+    "sent",
+    "sent at 50%",
     "unranked",
   ]
 }
