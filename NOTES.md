@@ -1,14 +1,9 @@
 # Notes
 
 ## Open questions
-SPEC.md is a short brief, so these are choices that the owner may want to change.
-- **How recent, and how few?** A price is recent for 14 days. A group is one ad each from up to 29 other sellers, and fewer than 9 is too few.
-- **How far may a comparison widen?** From the ad's city to the whole country, and then by one worse condition at a time. It never takes in a better condition or another model, since either would make an ordinary price look cheap. So "a kind of generator" is one model.
-- **What's implausibly low?** A price is, if it's under half of its group's median, or of the median among its peers in any one condition, however few.
-- **Should a request carry the ad's version?** It doesn't, so the broker takes a resent older price, or a resent ad that has since been removed, for news, and alerts buyers again. README.md tells the site how to avoid that. With versions the broker could ignore them itself.
-- **Should buyers be limited?** Anyone may subscribe, stay connected for good and ask for the day's bargains again and again. 2,000 connections with 50 subscriptions each to one model slowed its ads from 0.3 ms to 70 ms each, and 500 that were catching up slowed every ad to 80 ms. Buyers who take every connection also lock out a feed at their own address, as behind a shared proxy. The alternatives are accounts or a rate for buyers, and a port of its own for the feed.
-- **What if older data is restored?** The broker refuses a log that's damaged in the middle. But it starts from an old backup, a log that's cut short or an empty folder (unless `DATA_THERE=1`), and then gives numbers out again. A buyer who resumes gets `ERR after`, or misses the bargains up to their old number. The alternative is a number that also says which history it's from.
-- **Who posts ads?** The site does, with a token, and it vouches for each seller's id. The broker can't tell that two ids are one person. Buyers need no account.
+- **Should a bargain be withheld if an older broker judged it by prices from the future?** It's sent, for the rest of its day, since a kept bargain has the same group and rank, and such prices are only barred from new groups. So rule 9 holds for what this broker judges. Withholding them would extend it to the day after an upgrade.
+
+The owner has settled the others: the 14 days, the 9 to 29 sellers, half as the line for a caution, one model as a kind, the site vouching for sellers, no versions on requests, no account or rate for buyers, and restoring older data. README.md gives each under "Settled limits".
 
 ## Rules that must always hold
 1. An ad is never compared with itself, or with another ad from its own seller.

@@ -25,6 +25,8 @@ The buyer gets `OK 1 0`, and then this, all on one line:
 
 There's no TLS, so keep the feed on a private network or behind a TLS proxy. Recent ads are held in memory and saved in the data folder. In one run, 200,000 ads posted within a minute took 480 MB. Connections may take half of the memory limit (`STET_MEMORY`), so keep the ads within the other half.
 
+An older broker's data folder opens as it is, but that broker may then refuse it. So copy the folder first if you might go back.
+
 ## How an ad is judged
 Its **group** is one ad from each of up to 29 other sellers of the same model, from the last 14 days. It's filled from the first **scope** below, newest first. While it has fewer than 9 sellers, the next scope adds to it. If it still has, the ad is unranked and nobody is sent it.
 
@@ -64,6 +66,14 @@ A request is a line of words, and gets one line back, in order. Matches come bet
 - An `AD` with a known id is an edit, and is judged afresh. If nothing differs it's a repeat, which changes nothing. A write is on disk before its `OK`, so after a lost connection, resend those that got no reply. If several of them are for one id, resend only the last, or buyers may be alerted to the earlier ones again.
 
 A refusal is `ERR` and a word: `arguments` for the wrong number of them, the name of a bad argument such as `price`, or `quota`. These also close the connection: `unknown` (no such command), `too_long`, `denied` (no valid token), `busy` (try later) and `down` (a write may not have been saved).
+
+## Settled limits
+- **The numbers are fixed.** A price counts for 14 days, a group has 9 to 29 sellers, and half is the line for a caution.
+- **A kind of generator is one model,** for now. No group or subscription spans two.
+- **The site vouches for its sellers.** The broker can't tell that two ids are one person.
+- **Requests carry no version.** The broker takes a resent older price, or a resent ad that has since been removed, for news, and alerts buyers again. So follow the advice on resending above.
+- **Buyers have no account or rate.** Thousands of them can slow the ads, or take every connection. Limit them at a proxy, and have the feed connect from an address that no buyer shares, or a full broker may lock it out.
+- **Restoring older data may give numbers out again.** The broker doesn't check for that as it starts, whether it's an old backup, a log that's cut short or an empty folder. Buyers should then resume from 0, or they may get `ERR after` or miss bargains.
 
 ## What's proved
 **Posting**
