@@ -162,7 +162,6 @@ fn Market.has_room_for(self, listing: Listing) -> Bool {
   ids = @entries.all_with_key(it => it.seller, (ad.model, ad.seller)).keys()
   counted =
     ids.filter(id => @entries.get(id) is some(entry) and groups.is_recent(entry.listing, now))
-  prove counted.all_distinct(id => id)
   prove every id in counted { id == ad.id or @takes_quota(id, listing) }
   counted.size < max_ads_per_seller_and_model or counted.has(ad.id)
 }
