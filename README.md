@@ -73,6 +73,7 @@ A refusal is `ERR` and a word: `arguments` for the wrong number of them, the nam
 - **The site vouches for its sellers.** The broker can't tell that two ids are one person.
 - **Requests carry no version.** The broker takes a resent older price, or a resent ad that has since been removed, for news, and alerts buyers again. So follow the advice on resending above.
 - **Buyers have no account or rate.** Thousands of them can slow the ads, or take every connection. Limit them at a proxy, and have the feed connect from an address that no buyer shares, or a full broker may lock it out.
+- **A bargain that an older broker judged by future prices is still sent,** for the rest of its day.
 - **Restoring older data may give numbers out again.** The broker doesn't check for that as it starts, whether it's an old backup, a log that's cut short or an empty folder. Buyers should then resume from 0, or they may get `ERR after` or miss bargains.
 
 ## What's proved
