@@ -327,6 +327,54 @@ test "a seller with ads in two conditions still counts once" {
   })
 }
 
+// ## The catalogue
+
+fn put_in_kind(kind: Str, worths: [(Text, Int)]) {
+  requests = worths.map(((model, worth)) => "KIND {kind} {model} {worth}")
+  expect send_all("feed", requests).all(reply => reply == "OK")
+}
+
+test "only a feed can change the catalogue, and only with good arguments" {
+  with_broker(() => {
+    sign_in("feed")
+    expect send("feed", "KIND small x 0") == "ERR worth"
+    expect send("feed", "KIND small x 1000001") == "ERR worth"
+    expect send("feed", "KIND * x 5") == "ERR kind"
+    expect send("feed", "KIND small x") == "ERR arguments"
+    expect send("feed", "UNKIND nothing") == "OK"
+    expect send_last("buyer", "KIND small x 5") == "ERR denied"
+    expect send_last("stranger", "UNKIND x") == "ERR denied"
+  })
+}
+
+test "a kind has at most 50 models, and one that leaves makes room" {
+  with_broker(() => {
+    sign_in("feed")
+    put_in_kind("full", List.filled_by(50, i => ("m{i}", 100)))
+    expect send("feed", "KIND full firman 300") == "ERR quota"
+    expect send("feed", "KIND FULL m7 200") == "OK"
+    expect send("feed", each("UNKIND m7", "KIND other m7 100")) == "OK"
+    power_loss()
+    start([])
+    sign_in("after")
+    expect send("after", "KIND full firman 300") == "OK"
+    expect send("after", "KIND full m7 100") == "ERR quota"
+  })
+}
+
+test "of feeds that race for a kind's last place, one gets it" {
+  with_broker(() => {
+    sign_in("feed")
+    put_in_kind("full", List.filled_by(49, i => ("m{i}", 100)))
+    for i in 0..3 { sign_in("feed-{i}") }
+    replies = simulate(only: [], () => {
+      tasks.map_index(3, i => send("feed-{i}", "KIND full late{i} 100"))
+    })
+
+    expect replies.sorted() == ["ERR quota", "ERR quota", "OK"]
+  })
+}
+
 // ## Older data
 
 // A broker with the layout in saved/0002 wrote this data folder, as a scene began.

@@ -1,11 +1,12 @@
-// The saved state: the recent ads, and the bargains among them. Nothing here waits or reads the
-// clock.
+// The saved state: the recent ads, the bargains among them, and the site's catalogue. Nothing here
+// waits or reads the clock.
 part market_terms
 
 import server/saved_state
 import server/store
 import ./ads { Ad, Condition, Id, Listing, Name }
 import ./groups { Group, Scope }
+import ./kinds { Catalogue }
 import ./rejection { Rejection }
 import ./verdicts { Verdict }
 
@@ -55,6 +56,7 @@ BargainIndexes is store.Indexes<BargainKey, Frozen<Verdict>> {
 }
 
 pub type Market {
+  pub catalogue: Catalogue = Catalogue(),
   entries: store.Table<Id, Entry, store.InMemory, EntryIndexes> = store.Table(),
   bargains: store.Table<BargainKey, Frozen<Verdict>, store.InMemory, BargainIndexes> =
     store.Table(),

@@ -1,5 +1,6 @@
 // Parses a line into a request. README.md describes the protocol.
 import ./ads { Ad, Condition, Id, Naira, Name }
+import ./kinds { Membership, Worth }
 import ./market { Number }
 import ./rejection { Rejection }
 import ./subscriptions { Wish }
@@ -9,6 +10,8 @@ pub type Request =
   | sign_in(token: Text)
   | post(Ad)
   | remove(Id)
+  | set_kind(model: Name, Membership)
+  | clear_kind(model: Name)
   | subscribe(Wish, after: Number?)
   | unsubscribe(Int)
 
@@ -25,12 +28,17 @@ pub fn parse(line: [u8]) -> Request {
       price: Naira.of(parse_number(price, :price)) else fail Rejection.price,
     })
     ["REMOVE", id] => :remove(parse_id(id))
+    ["KIND", kind, model, worth] => {
+      name = parse_kind(kind)
+      :set_kind(parse_model(model), Membership { kind: name, worth: parse_worth(worth) })
+    }
+    ["UNKIND", model] => :clear_kind(parse_model(model))
     ["SUB", model, condition, city, percent] =>
       :subscribe(parse_wish(model, condition, city, percent), none)
     ["SUB", model, condition, city, percent, after] =>
       :subscribe(parse_wish(model, condition, city, percent), parse_number(after, :after))
     ["UNSUB", id] => :unsubscribe(parse_number(id, :subscription))
-    ["FEED" | "AD" | "REMOVE" | "SUB" | "UNSUB", ..] => fail Rejection.arguments
+    ["FEED" | "AD" | "REMOVE" | "KIND" | "UNKIND" | "SUB" | "UNSUB", ..] => fail Rejection.arguments
     else => fail Rejection.unknown
   }
 }
@@ -51,6 +59,12 @@ fn parse_number(word: Str, if_malformed: Rejection) -> Int {
 fn parse_id(word: Str) -> Id { Id.of(word) else fail Rejection.id }
 
 fn parse_model(word: Str) -> Name { Name.of(word.lower_ascii()) else fail Rejection.model }
+
+fn parse_kind(word: Str) -> Name { Name.of(word.lower_ascii()) else fail Rejection.kind }
+
+fn parse_worth(word: Str) -> Worth {
+  Worth.of(parse_number(word, :worth)) else fail Rejection.worth
+}
 
 fn parse_city(word: Str) -> Name { Name.of(word.lower_ascii()) else fail Rejection.city }
 

@@ -16,6 +16,12 @@ test "a subscription can leave the condition and the city open" {
     == :subscribe(Wish { ..anywhere, condition: :new, city: "kano", percent: 50 }, 7)
 }
 
+test "a kind and its model are read in any case" {
+  expect parse("KIND Small Firman 1000000")
+    == :set_kind("firman", Membership { kind: "small", worth: 1_000_000 })
+  expect parse("UNKIND Firman") == :clear_kind("firman")
+}
+
 test "a bad line is rejected for the part that's wrong" {
   for (line, reason) in [
     ("", Rejection.unknown),
@@ -32,6 +38,14 @@ test "a bad line is rejected for the part that's wrong" {
     ("AD a s m new c 185,000", :price),
     ("AD a s m new c 1000000000001", :price),
     ("AD a s m new c 99999999999999999999999", :price),
+    ("KIND k m", :arguments),
+    ("KIND * * 0", :kind),
+    ("KIND k * 0", :model),
+    ("KIND k m 0", :worth),
+    ("KIND k m 1.5", :worth),
+    ("KIND k m 1000001", :worth),
+    ("UNKIND", :arguments),
+    ("UNKIND *", :model),
     ("SUB m * *", :arguments),
     ("SUB * * * 20", :model),
     ("SUB m * * 4", :percent),

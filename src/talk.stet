@@ -168,6 +168,16 @@ fn Session.respond(
       database.change(rules.no_caller(), (state, _) => state.remove(id))
       "OK"
     }
+    :set_kind(model, membership) => {
+      @check_is_feed()
+      database.change(rules.no_caller(), (state, _) => state.catalogue.put(model, membership))
+      "OK"
+    }
+    :clear_kind(model) => {
+      @check_is_feed()
+      database.change(rules.no_caller(), (state, _) => state.catalogue.remove(model))
+      "OK"
+    }
     :subscribe(wish, after) => @subscribe(wish, after)
     :unsubscribe(id) => {
       if @subscriptions.swap_remove(id) is none { fail Rejection.subscription }
