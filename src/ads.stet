@@ -8,7 +8,8 @@ pub type Id = Text where is_id(it)
 // A model or a city. It's in lower case, so that "Lagos" and "lagos" are one market.
 pub type Name = Text where is_id(it) and not it.bytes.any(c => c is 'A'..='Z')
 
-pub type Naira = Int where 1 <= it <= 1_000_000_000_000
+pub type Naira = Int where 1 <= it <= max_price
+pub const max_price = 1_000_000_000_000
 
 // "Tokunbo" is used abroad and then imported, which sells for more than used in Nigeria.
 pub table Condition | grade: Int {

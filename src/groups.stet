@@ -1,6 +1,7 @@
 // Which ads another may be compared with.
 import server/store
-import ./ads { Ad, Condition, Listing }
+import ./ads { Ad, Condition, Listing, Naira }
+import ./kinds { Catalogue }
 
 // Prices stop counting after this long.
 pub const recent: Duration = 24h * 14
@@ -12,19 +13,22 @@ pub const max_ahead: Duration = 24h
 // A busy market's group holds just its latest prices, so that it follows them as they move.
 pub const max_peers = 29
 
-// How far a comparison reaches, from the narrowest to the widest. Each is within one model. Clients
-// are told its label.
+// How far a comparison reaches, from the narrowest to the widest. Clients are told its label.
 pub table Scope   | label: Str {
-  city            | "city"           // The same condition and city.
-  country         | "country"        // The same condition, in any city.
+  city            | "city"           // The same model, condition and city.
+  country         | "country"        // The same model and condition, in any city.
+  kind            | "kind"           // Any model of the kind, in the same condition.
   down_to_tokunbo | "same_or_worse"  // Those, and for a new item, tokunbo ones.
-  same_or_worse   | "same_or_worse"  // The same condition or any worse one, in any city.
+  same_or_worse   | "same_or_worse"  // Any model of the kind, in the same condition or a worse one.
 }
 
+// This leaves out whether two models are of one kind, since a kept group outlasts the catalogue
+// that it was made by. `Group.offer` tests that.
 fn Scope.covers(self, ad: Ad, other: Ad) -> Bool {
-  other.model == ad.model and match self {
-    :city => other.condition == ad.condition and other.city == ad.city
-    :country => other.condition == ad.condition
+  match self {
+    :city => other.model == ad.model and other.condition == ad.condition and other.city == ad.city
+    :country => other.model == ad.model and other.condition == ad.condition
+    :kind => other.condition == ad.condition
     :down_to_tokunbo =>
       other.condition == ad.condition or (ad.condition is :new and other.condition is :tokunbo)
     :same_or_worse => other.condition.grade <= ad.condition.grade
@@ -34,7 +38,7 @@ fn Scope.covers(self, ad: Ad, other: Ad) -> Bool {
 pub fn Scope.worst_condition(self, ad: Ad) -> Condition {
   match self {
     :down_to_tokunbo if ad.condition is :new => :tokunbo
-    :city | :country | :down_to_tokunbo => ad.condition
+    :city | :country | :kind | :down_to_tokunbo => ad.condition
     :same_or_worse => :used
   }
 }
@@ -48,8 +52,10 @@ pub fn is_peer(ad: Ad, scope: Scope, other: Ad) -> Bool {
   // An ad is never compared with itself, or with its own seller.
   claim if result { other.id != ad.id and other.seller != ad.seller }
 
-  // However wide the scope is, nothing looks cheap beside a different or a better item.
-  claim if result { other.model == ad.model }
+  // The first two scopes stay within its model.
+  claim if result and scope is :city | :country { other.model == ad.model }
+
+  // However wide the scope is, nothing looks cheap beside an item in a better condition.
   claim if result and other.condition is :new { ad.condition is :new }
   claim if result and ad.condition is :used { other.condition is :used }
 
@@ -58,16 +64,39 @@ pub fn is_peer(ad: Ad, scope: Scope, other: Ad) -> Bool {
 
 // The listings that README.md says an ad is compared with. Claims use this and not `is_peer`, so
 // that a slip in that can't excuse itself.
-pub spec fn is_eligible(ad: Ad, scope: Scope, now: Moment, listing: Listing) -> Bool {
+pub spec fn is_eligible(
+  ad: Ad,
+  scope: Scope,
+  now: Moment,
+  listing: Listing,
+  catalogue: Catalogue,
+) -> Bool {
   other = listing.ad
-  if other.id == ad.id or other.seller == ad.seller or other.model != ad.model { return false }
+  if other.id == ad.id or other.seller == ad.seller { return false }
+  if not catalogue.are_alike(ad.model, other.model) { return false }
   -24h <= now - listing.posted < 336h and match scope {
-    :city => other.condition == ad.condition and other.city == ad.city
-    :country => other.condition == ad.condition
+    :city => other.model == ad.model and other.condition == ad.condition and other.city == ad.city
+    :country => other.model == ad.model and other.condition == ad.condition
+    :kind => other.condition == ad.condition
     :down_to_tokunbo =>
       other.condition == ad.condition or (ad.condition is :new and other.condition is not :used)
     :same_or_worse =>
       other.condition == ad.condition or ad.condition is :new or other.condition is :used
+  }
+}
+
+// A listing in a group. It has `counts_as` if its model isn't the judged ad's.
+pub data Peer { ad: Ad, posted: Moment, counts_as: Naira? = none }
+
+// What the rank, the median and the caution go by.
+pub fn Peer.amount(self) -> Naira { @counts_as else @ad.price }
+
+// Whether a peer counts as its own price in the ad's model, and otherwise as their worths say.
+pub spec fn Peer.counts_fairly(self, ad: Ad, catalogue: Catalogue) -> Bool {
+  if @ad.model == ad.model {
+    @amount() == @ad.price
+  } else {
+    catalogue.is_price_as(ad.model, @ad, @amount())
   }
 }
 
@@ -76,12 +105,14 @@ pub type Group {
   pub readonly ad: Ad,
   pub readonly scope: Scope,
   pub readonly now: Moment,
-  pub readonly peers: List<Listing> = [],
+  pub readonly peers: List<Peer> = [],
 }
   claim @peers.size <= max_peers
   claim every peer in @peers {
     is_peer(@ad, @scope, peer.ad) and @now - peer.posted < 24h * 14
   }
+
+  claim every peer in @peers { (peer.counts_as is none) == (peer.ad.model == @ad.model) }
 
   // Each seller counts at most once.
   // allow(slow-guard): A group has at most `max_peers` peers.
@@ -98,8 +129,9 @@ pub fn Group.new(ad: Ad, now: Moment) -> Group { Group { ad, scope: :city, now }
 pub fn Group.widen(edit self) -> Bool {
   match @scope {
     :city => @scope = :country
-    :country if @ad.condition is :new => @scope = :down_to_tokunbo
-    :country | :down_to_tokunbo => @scope = :same_or_worse
+    :country => @scope = :kind
+    :kind if @ad.condition is :new => @scope = :down_to_tokunbo
+    :kind | :down_to_tokunbo => @scope = :same_or_worse
     :same_or_worse => return false
   }
 
@@ -109,21 +141,31 @@ pub fn Group.widen(edit self) -> Bool {
 pub fn Group.is_full(self) -> Bool { @peers.size >= max_peers }
 
 // Whether offering this listing would be of no use, since it's ineligible or its seller is counted.
-pub spec fn Group.accounts_for(self, listing: Listing) -> Bool {
-  not is_eligible(@ad, @scope, @now, listing)
+pub spec fn Group.accounts_for(self, listing: Listing, catalogue: Catalogue) -> Bool {
+  not is_eligible(@ad, @scope, @now, listing, catalogue)
     or any peer in @peers { peer.ad.seller == listing.ad.seller }
 }
 
 // Adds a listing if it belongs. Offer the newest first, so that each seller's latest price counts.
-pub fn Group.offer(edit self, other: Listing) {
+pub fn Group.offer(edit self, other: Listing, catalogue: Catalogue) {
   claim @ad == old @ad and @scope == old @scope and @now == old @now
-  claim if old @peers.size >= 29 or (old self).accounts_for(other) {
+  claim if old @peers.size >= 29 or (old self).accounts_for(other, catalogue) {
     @peers == old @peers
   } else {
-    @peers == old @peers + [other]
+    @peers.last() is some(added)
+      and @peers == old @peers + [added]
+      and added.ad == other.ad
+      and added.posted == other.posted
+      and added.counts_fairly(@ad, catalogue)
   }
 
   if @is_full() or not is_recent(other, @now) or not is_peer(@ad, @scope, other.ad) { return }
   if @peers.any(peer => peer.ad.seller == other.ad.seller) { return }
-  @peers.push(other)
+  var peer = Peer { ad: other.ad, posted: other.posted }
+  if other.ad.model != @ad.model {
+    amount = catalogue.price_as(@ad.model, other.ad) else return
+    peer.counts_as = amount
+  }
+
+  @peers.push(peer)
 }

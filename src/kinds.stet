@@ -1,6 +1,6 @@
 // The site's catalogue, which says which models are alike, and what each is worth.
 import server/store
-import ./ads { Name }
+import ./ads { Ad, Naira, Name }
 import ./rejection { Rejection }
 
 const max_models_per_kind = 50
@@ -25,6 +25,35 @@ pub Catalogue is store.Tables
 pub fn Catalogue.new() -> Catalogue { Catalogue {} }
 
 pub spec fn Catalogue.membership(self, model: Name) -> Membership? { @models.row(model) }
+
+// Whether these are one model, or two of one kind.
+pub spec fn Catalogue.are_alike(self, model: Name, other: Name) -> Bool {
+  model == other
+    or (@membership(model) is some(ours)
+      and @membership(other) is some(theirs)
+      and ours.kind == theirs.kind)
+}
+
+// Whether `amount` is the most whole naira that's no dearer for this model's worth than the ad's
+// price is for its own, or else the nearest to that in range.
+pub spec fn Catalogue.is_price_as(self, model: Name, ad: Ad, amount: Naira) -> Bool {
+  ours = @membership(model) else return false
+  theirs = @membership(ad.model) else return false
+  ours.kind == theirs.kind
+    and (amount == 1 or amount * theirs.worth <= ad.price * ours.worth)
+    and (amount == 1_000_000_000_000 or (amount + 1) * theirs.worth > ad.price * ours.worth)
+}
+
+// What an ad's price counts as beside the given model, or none if they aren't of one kind.
+pub fn Catalogue.price_as(self, model: Name, ad: Ad) -> Naira? {
+  claim if ad.model != model { (result is not none) == @are_alike(model, ad.model) }
+  claim if result is some(amount) { @is_price_as(model, ad, amount) }
+
+  ours = try @models.get(model)
+  theirs = try @models.get(ad.model)
+  if ours.kind != theirs.kind { return none }
+  Naira((ad.price * ours.worth / theirs.worth).clamp(1, ads.max_price))
+}
 
 // Puts a model in a kind, in place of any kind and worth that it had.
 pub fn Catalogue.put(edit self, model: Name, membership: Membership) {

@@ -95,14 +95,15 @@ fn Market.gather(self, edit group: Group) {
   Ad { model, city, .. } = group.ad
   condition = group.scope.worst_condition(group.ad).name
   if group.scope is :city {
-    fill(edit group, @entries.all_by(it => it.city).under((model, condition, city)))
+    fill(edit group, @catalogue, @entries.all_by(it => it.city).under((model, condition, city)))
   } else {
-    fill(edit group, @entries.all_by(it => it.country).under((model, condition)))
+    fill(edit group, @catalogue, @entries.all_by(it => it.country).under((model, condition)))
   }
 }
 
 fn fill<K: store.SavedKey>(
   edit group: Group,
+  catalogue: Catalogue,
   take oldest_first: store.Iter<Id, Entry, store.InMemory, store.ByIndex<K>>,
 ) {
   // The walk is a whole one, by an index, so it reaches each of `plan.rows`.
@@ -112,24 +113,25 @@ fn fill<K: store.SavedKey>(
   spec rows = (old oldest_first).plan.rows
   claim group.ad == old group.ad and group.now == old group.now and group.scope == old group.scope
   claim group.is_full() or every id: Id {
-    if rows.get(id) is some(entry) { group.accounts_for(entry.listing) }
+    if rows.get(id) is some(entry) { group.accounts_for(entry.listing, catalogue) }
   }
 
   claim if has_current_prices(old group) { has_current_prices(group) }
   claim every peer in old group.peers { group.peers.has(peer) }
   claim every peer in group.peers {
-    (old group.peers).has(peer)
-      or any id: Id { rows.get(id) is some(entry) and entry.listing == peer }
+    (old group.peers).has(peer) or any id: Id {
+      rows.get(id) is some(entry) and entry.listing == Listing { ad: peer.ad, posted: peer.posted }
+    }
   }
 
   for row in oldest_first.reversed() {
     invariant every id: Id {
       if rows.get(id) is some(entry) {
-        _rest.rows_left().has(id) or group.accounts_for(entry.listing)
+        _rest.rows_left().has(id) or group.accounts_for(entry.listing, catalogue)
       }
     }
 
-    group.offer(row.value().listing)
+    group.offer(row.value().listing, catalogue)
     if group.is_full() { break }
   }
 }

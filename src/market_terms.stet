@@ -83,15 +83,15 @@ spec fn Market.are_nine_sellers(
   scope: Scope,
   now: Moment,
 ) -> Bool {
-  rivals.size >= 9
-    and rivals.all_distinct(rival => rival.ad.seller)
-    and every rival in rivals { @lists(rival) and groups.is_eligible(ad, scope, now, rival) }
+  rivals.size >= 9 and rivals.all_distinct(rival => rival.ad.seller) and every rival in rivals {
+    @lists(rival) and groups.is_eligible(ad, scope, now, rival, @catalogue)
+  }
 }
 
 // Whether a group has every eligible seller in its scope, or as many as fit.
 spec fn Market.is_gathered(self, group: Group) -> Bool {
   group.peers.size == 29 or every id: Id {
-    if @entries.row(id) is some(entry) { group.accounts_for(entry.listing) }
+    if @entries.row(id) is some(entry) { group.accounts_for(entry.listing, @catalogue) }
   }
 }
 
@@ -100,14 +100,15 @@ spec fn Market.has_better_conditions(self, group: Group) -> Bool {
   every id: Id {
     if @entries.row(id) is some(entry) {
       entry.listing.ad.condition == group.scope.worst_condition(group.ad)
-        or group.accounts_for(entry.listing)
+        or group.accounts_for(entry.listing, @catalogue)
     }
   }
 }
 
 // No peer is made up, or an ad that has been edited or removed.
 spec fn Market.lists_peers(self, group: Group) -> Bool {
-  not @has_numbered_ads() or every peer in group.peers { @lists(peer) }
+  not @has_numbered_ads()
+    or every peer in group.peers { @lists(Listing { ad: peer.ad, posted: peer.posted }) }
 }
 
 // No price is 14 days old, or dated more than a day ahead. Group can't claim this itself, since it
@@ -139,14 +140,15 @@ spec fn Market.has_nine_better(self, ad: Ad, than: Condition, now: Moment) -> Bo
 }
 
 spec fn Market.is_narrowest(self, ad: Ad, scope: Scope, now: Moment) -> Bool {
+  leaves_city = not @has_nine_sellers(ad, :city, now)
+  leaves_model = leaves_city and not @has_nine_sellers(ad, :country, now)
+  leaves_condition = leaves_model and not @has_nine_sellers(ad, :kind, now)
   match scope {
     :city => true
-    :country => not @has_nine_sellers(ad, :city, now)
-    :down_to_tokunbo =>
-      not @has_nine_sellers(ad, :city, now) and not @has_nine_sellers(ad, :country, now)
-    :same_or_worse => not @has_nine_sellers(ad, :city, now)
-      and not @has_nine_sellers(ad, :country, now)
-      and not @has_nine_sellers(ad, :down_to_tokunbo, now)
+    :country => leaves_city
+    :kind => leaves_model
+    :down_to_tokunbo => leaves_condition
+    :same_or_worse => leaves_condition and not @has_nine_sellers(ad, :down_to_tokunbo, now)
   }
 }
 

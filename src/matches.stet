@@ -1,6 +1,7 @@
 // The JSON in which a buyer is sent a bargain.
 import json { Json }
-import ./ads { Ad, Listing, Naira }
+import ./ads { Ad, Naira }
+import ./groups { Peer }
 import ./market { Bargain, Number }
 import ./verdicts
 
@@ -14,7 +15,7 @@ pub data Match is Json {
   median: Naira,
   caution: Bool,
   scope: Text,
-  group: List<Listing>,
+  group: List<Peer>,
 }
 
 // SPEC.md's rules, as a buyer could check them from a match alone.
@@ -24,7 +25,8 @@ spec fn Match.is_honest(self) -> Bool {
     and (every i in 0..@group.size {
       every j in 0..i { @group[i].ad.seller != @group[j].ad.seller }
     })
-    and @rank == 1 + @group.count(peer => peer.ad.price <= @ad.price)
+    and (every peer in @group { @shows_amount(peer) })
+    and @rank == 1 + @group.count(peer => peer.amount() <= @ad.price)
     and @out_of == @group.size + 1
     and @caution == verdicts.is_implausible(@ad.price, @group)
     and verdicts.is_median(@median, @group)
@@ -33,11 +35,23 @@ spec fn Match.is_honest(self) -> Bool {
     and (every peer in @group { @is_like(peer.ad) and @posted - peer.posted < 336h })
 }
 
+// Whether a peer's amount is the one that a buyer reads, which is `counts_as` just for another
+// model.
+spec fn Match.shows_amount(self, peer: Peer) -> Bool {
+  if peer.ad.model == @ad.model {
+    peer.counts_as is none and peer.amount() == peer.ad.price
+  } else {
+    peer.counts_as == peer.amount()
+  }
+}
+
 // Whether another ad is as close to this one as the scope says.
 spec fn Match.is_like(self, other: Ad) -> Bool {
-  other.model == @ad.model and match @scope {
-    "city" => other.condition == @ad.condition and other.city == @ad.city
-    "country" => other.condition == @ad.condition
+  match @scope {
+    "city" =>
+      other.model == @ad.model and other.condition == @ad.condition and other.city == @ad.city
+    "country" => other.model == @ad.model and other.condition == @ad.condition
+    "kind" => other.condition == @ad.condition
     "same_or_worse" =>
       other.condition == @ad.condition or @ad.condition is :new or other.condition is :used
     else => false

@@ -2,6 +2,7 @@
 // is written from SPEC.md and NOTES.md, and calls none of the broker's rules.
 import random
 import ./ads { Ad, Condition, Listing }
+import ./groups { Peer }
 import ./market { Bargain, Market, Number }
 import ./samples { monday }
 import ./subscriptions { Subscription, Wish }
@@ -32,8 +33,8 @@ fn steps_for(condition: Condition) -> List<(Text, Condition)> {
 }
 
 // Returns the scope's name and the group, or none if even the widest has too few sellers.
-fn Model.group(self, ad: Ad, now: Moment) -> (Text, List<Listing>)? {
-  var latest_by_seller = Map<Text, Listing>()
+fn Model.group(self, ad: Ad, now: Moment) -> (Text, List<Peer>)? {
+  var latest_by_seller = Map<Text, Peer>()
   for (scope, condition) in steps_for(ad.condition) {
     for listing in @oldest_first.reversed() {
       other = listing.ad
@@ -41,7 +42,7 @@ fn Model.group(self, ad: Ad, now: Moment) -> (Text, List<Listing>)? {
       if has_lapsed(listing, 336h, now) or latest_by_seller.has(other.seller) { continue }
       if other.condition != condition { continue }
       if scope == "city" and other.city != ad.city { continue }
-      latest_by_seller[other.seller] = listing
+      latest_by_seller[other.seller] = Peer { ad: other, posted: listing.posted }
     }
 
     if latest_by_seller.size >= 9 {

@@ -1,5 +1,6 @@
 // Ads for the tests to start from.
-import ./ads { Ad, Condition, Listing, Naira }
+import ./ads { Ad, Condition, Listing, Naira, Name }
+import ./kinds { Catalogue, Membership, Worth }
 
 pub const monday: Moment = Moment.from_seconds(1_800_000_000)
 
@@ -14,3 +15,10 @@ pub fn generator(
 }
 
 pub fn on_monday(ad: Ad) -> Listing { Listing { ad, posted: monday } }
+
+// A catalogue with these models in the kind "small".
+pub fn small_kind(worths: [(Name, Worth)]) -> Catalogue {
+  var catalogue = Catalogue()
+  for (model, worth) in worths { catalogue.put(model, Membership { kind: "small", worth }) }
+  catalogue
+}

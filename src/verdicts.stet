@@ -1,7 +1,7 @@
-// Where an ad's price stands in its group.
+// Where an ad's price stands in its group. What a peer "asks" here is the amount that it counts as.
 import server/store
-import ./ads { Ad, Condition, Listing, Naira }
-import ./groups { Group }
+import ./ads { Ad, Condition, Naira }
+import ./groups { Group, Peer }
 
 // With fewer, there's no verdict, and so no bargain.
 pub const min_peers = 9
@@ -17,7 +17,7 @@ pub type Verdict {
   claim @group.peers.size >= min_peers
 
   // A tie goes against the ad, or a price that everyone asks would be the cheapest of all.
-  claim @rank == 1 + @group.peers.count(peer => peer.ad.price <= @group.ad.price)
+  claim @rank == 1 + @group.peers.count(peer => peer.amount() <= @group.ad.price)
 
 // The caution isn't saved, so that a kept bargain's follows today's rule.
 pub Verdict is store.Row { removed = ["needs_caution"] }
@@ -36,19 +36,19 @@ pub fn Verdict.needs_caution(self) -> Bool {
 }
 
 // Whether more than double is asked by at least half of the peers, or of those in one condition.
-pub spec fn is_implausible(price: Int, peers: [Listing]) -> Bool {
-  dearer = peers.count(peer => peer.ad.price > 2 * price)
+pub spec fn is_implausible(price: Int, peers: [Peer]) -> Bool {
+  dearer = peers.count(peer => peer.amount() > 2 * price)
   (dearer > 0 and 2 * dearer >= peers.size)
     or any condition: Condition { is_implausible_in(condition, price, peers) }
 }
 
-spec fn is_implausible_in(condition: Condition, price: Int, peers: [Listing]) -> Bool {
-  dearer = peers.count(peer => peer.ad.condition == condition and peer.ad.price > 2 * price)
+spec fn is_implausible_in(condition: Condition, price: Int, peers: [Peer]) -> Bool {
+  dearer = peers.count(peer => peer.ad.condition == condition and peer.amount() > 2 * price)
   dearer > 0 and 2 * dearer >= peers.count(peer => peer.ad.condition == condition)
 }
 
-fn half_ask_over_double(price: Naira, peers: [Listing], is_asked: fn(Ad) -> Bool) -> Bool {
-  dearer = peers.count(peer => is_asked(peer.ad) and peer.ad.price > 2 * price)
+fn half_ask_over_double(price: Naira, peers: [Peer], is_asked: fn(Ad) -> Bool) -> Bool {
+  dearer = peers.count(peer => is_asked(peer.ad) and peer.amount() > 2 * price)
   dearer > 0 and 2 * dearer >= peers.count(peer => is_asked(peer.ad))
 }
 
@@ -57,7 +57,7 @@ pub fn judge(take group: Group) -> Verdict? {
   claim if result is some(verdict) { verdict.group == group }
 
   if group.peers.size < min_peers { return none }
-  rank = 1 + group.peers.count(peer => peer.ad.price <= group.ad.price)
+  rank = 1 + group.peers.count(peer => peer.amount() <= group.ad.price)
   Verdict { group, rank }
 }
 
@@ -65,13 +65,13 @@ pub fn judge(take group: Group) -> Verdict? {
 pub fn Verdict.out_of(self) -> Int { @group.peers.size + 1 }
 
 // At most half ask less than the median, and over half ask no more, which only one price can meet.
-pub spec fn is_median(price: Int, peers: [Listing]) -> Bool {
-  2 * peers.count(peer => peer.ad.price < price) <= peers.size
-    and 2 * peers.count(peer => peer.ad.price <= price) > peers.size
+pub spec fn is_median(price: Int, peers: [Peer]) -> Bool {
+  2 * peers.count(peer => peer.amount() < price) <= peers.size
+    and 2 * peers.count(peer => peer.amount() <= price) > peers.size
 }
 
 // Whether a price is at least half of the median among the peers in each condition.
-pub spec fn is_plausible_in_each_condition(price: Int, peers: [Listing]) -> Bool {
+pub spec fn is_plausible_in_each_condition(price: Int, peers: [Peer]) -> Bool {
   every condition: Condition {
     every median: Int {
       if is_median(median, peers.filter(peer => peer.ad.condition == condition)) {
@@ -88,7 +88,7 @@ pub fn Verdict.median(self) -> Naira {
   // The median that a buyer is shown never makes a price look absurd without a caution.
   claim if 2 * @group.ad.price < result { is_implausible(@group.ad.price, @group.peers) }
 
-  prices = @group.peers.map(peer => peer.ad.price).sorted()
+  prices = @group.peers.map(peer => peer.amount()).sorted()
   proof middle_is_median(@group.peers, prices)
   proof half_ask_more(@group.peers, prices[prices.size / 2], 2 * @group.ad.price)
   prices[prices.size / 2]
@@ -99,7 +99,7 @@ pub fn Verdict.is_in_cheapest(self, percent: Percent) -> Bool {
 
   // Whatever share a buyer asks for, most of a bargain's group, and five sellers at least, ask
   // more.
-  spec dearer = @group.peers.count(peer => peer.ad.price > @group.ad.price)
+  spec dearer = @group.peers.count(peer => peer.amount() > @group.ad.price)
   claim if result { 2 * dearer > @group.peers.size and dearer >= 5 }
 
   100 * @rank <= percent * @out_of()
@@ -107,9 +107,9 @@ pub fn Verdict.is_in_cheapest(self, percent: Percent) -> Bool {
 
 // ## Lemmas
 
-proof fn middle_is_median(peers: [Listing], prices: [Naira]) {
+proof fn middle_is_median(peers: [Peer], prices: [Naira]) {
   require peers.size > 0, prices.is_sorted()
-  require is_permutation(prices, peers.map(peer => peer.ad.price))
+  require is_permutation(prices, peers.map(peer => peer.amount()))
   claim is_median(prices[prices.size / 2], peers)
 
   at = prices.size / 2
@@ -118,18 +118,18 @@ proof fn middle_is_median(peers: [Listing], prices: [Naira]) {
   prove prices[..at + 1].count(price => price <= median) == at + 1
   count_join(prices[..at], prices[at..], price => price < median)
   count_join(prices[..at + 1], prices[at + 1..], price => price <= median)
-  prove peers.count(peer => peer.ad.price < median) == prices.count(price => price < median)
-  prove peers.count(peer => peer.ad.price <= median) == prices.count(price => price <= median)
+  prove peers.count(peer => peer.amount() < median) == prices.count(price => price < median)
+  prove peers.count(peer => peer.amount() <= median) == prices.count(price => price <= median)
 }
 
-proof fn half_ask_more(peers: [Listing], median: Int, than: Int) {
+proof fn half_ask_more(peers: [Peer], median: Int, than: Int) {
   require is_median(median, peers)
-  claim if than < median { 2 * peers.count(peer => peer.ad.price > than) >= peers.size }
+  claim if than < median { 2 * peers.count(peer => peer.amount() > than) >= peers.size }
 
-  counts_overlap(peers, peer => peer.ad.price >= median, peer => peer.ad.price <= than)
+  counts_overlap(peers, peer => peer.amount() >= median, peer => peer.amount() <= than)
 }
 
-proof fn plausible_by_medians(price: Int, peers: [Listing]) {
+proof fn plausible_by_medians(price: Int, peers: [Peer]) {
   claim is_implausible(price, peers) or is_plausible_in_each_condition(price, peers)
 
   prove every condition: Condition {

@@ -1,8 +1,12 @@
+import ./kinds { Catalogue }
 import ./samples { generator, monday, on_monday }
 
 fn try_judge(price: Naira, others: [Naira]) -> Verdict? {
   var group = Group(generator("bola", price), monday)
-  for i, other in others { group.offer(on_monday(generator("s{i}", other))) }
+  for i, other in others {
+    group.offer(on_monday(generator("s{i}", other)), Catalogue())
+  }
+
   judge(group)
 }
 
