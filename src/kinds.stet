@@ -34,6 +34,14 @@ pub spec fn Catalogue.are_alike(self, model: Name, other: Name) -> Bool {
       and ours.kind == theirs.kind)
 }
 
+// The models of this one's kind, or just itself if it's in none.
+pub fn Catalogue.models_like(self, model: Name) -> List<Name> {
+  claim every other: Name { result.has(other) == @are_alike(model, other) }
+
+  membership = @models.get(model) else return [model]
+  @models.all_with_key(it => it.kind, membership.kind).keys()
+}
+
 // Whether `amount` is the most whole naira that's no dearer for this model's worth than the ad's
 // price is for its own, or else the nearest to that in range.
 pub spec fn Catalogue.is_price_as(self, model: Name, ad: Ad, amount: Naira) -> Bool {

@@ -375,6 +375,63 @@ test "of feeds that race for a kind's last place, one gets it" {
   })
 }
 
+// ## Judging within a kind
+
+// The sellers in the range each post an ad in Lagos, whose id is the model and their number.
+fn sellers_offer(first: Int, last: Int, model: Str, condition: Str, price: Int) {
+  ads = List.filled_by(last - first + 1, i => {
+    "AD {model}-{first + i} s{first + i} {model} {condition} lagos {price}"
+  })
+
+  expect send_all("feed", ads).all(reply => reply.starts_with("OK "))
+}
+
+fn receive_one(connection: Str) -> Match {
+  [found] = receive(connection) else panic("expected one match")
+  found
+}
+
+test "across a kind's models, a seller counts once and never against their own ad" {
+  with_broker(() => {
+    sign_in("feed")
+    put_in_kind("mid", [("mid-a", 100), ("mid-b", 100)])
+    for i in 1..=8 {
+      for model in ["mid-a", "mid-b"] { sellers_offer(i, i, model, "used", 200_000) }
+    }
+
+    expect send("feed", "AD decoy bola mid-b used lagos 200000") == "OK unranked"
+    expect send("buyer", "SUB mid-a * * 20") == "OK 1 8"
+    expect send("feed", "AD k4 bola mid-a used lagos 100000") == "OK unranked"
+
+    sellers_offer(9, 9, "mid-b", "used", 200_000)
+    expect send("feed", "AD k4 bola mid-a used lagos 110000") == "OK rank 1 of 10 kind"
+    expect peer_ids(receive_one("buyer")) == ad_ids(1, 8, "mid-a") + ["mid-b-9"]
+
+    sellers_offer(10, 10, "mid-a", "used", 200_000)
+    expect send("feed", "AD k4 bola mid-a used lagos 120000") == "OK rank 1 of 10 city"
+  })
+}
+
+test "a kind comes before a worse condition, which then draws on the whole kind" {
+  with_broker(() => {
+    sign_in("feed")
+    put_in_kind("big", [("big-a", 100), ("big-b", 200), ("big-c", 400)])
+    sellers_offer(1, 9, "big-a", "used", 100_000)
+    sellers_offer(10, 18, "big-b", "new", 400_000)
+    expect send("buyer", "SUB big-a * * 20\nSUB big-c * * 20") == "OK 1 9\nOK 2 0"
+
+    expect send("feed", "AD k5 bola big-a new lagos 180000") == "OK rank 1 of 10 kind"
+    k5 = receive_one("buyer")
+    expect peer_ids(k5) == ad_ids(10, 18, "big-b")
+    expect k5.group.all(peer => peer.counts_as == 200_000)
+
+    expect send("feed", "AD k6 chidi big-c tokunbo lagos 390000") == "OK rank 1 of 10 same_or_worse"
+    k6 = receive_one("buyer")
+    expect peer_ids(k6) == ad_ids(1, 9, "big-a")
+    expect k6.group.all(peer => peer.counts_as == 400_000)
+  })
+}
+
 // ## Older data
 
 // A broker with the layout in saved/0002 wrote this data folder, as a scene began.

@@ -22,7 +22,12 @@ const removals_per_change = 500
 // A model's ads are numbered from 1 as they arrive. That orders them even if the clock is set back.
 pub type Number = Int where it >= 0
 
-data Entry { listing: Listing, number: Number }
+data Entry {
+  listing: Listing,
+  number: Number,
+  // Orders the ads of all models. It's 0 if a broker without kinds saved this.
+  arrival: Number = 0,
+}
 
 // The first two serve the scopes, and list a model's ads in order of arrival. A Text is the name of
 // a condition. Give an ad at most one key in each, or a proof can't tell which ads a walk reaches.
@@ -63,6 +68,8 @@ pub type Market {
 
   // These outlast their ads, so that a number that a buyer has seen is never given out again.
   last_numbers: store.Table<Name, Number> = store.Table(),
+
+  last_arrival: Number = 0,
 }
 
 pub Market is store.Tables
@@ -84,7 +91,7 @@ pub fn Market.last_number(self, model: Name) -> Number { @last_numbers.get(model
 // ## Judging
 
 // Adds the latest ad from each of the sellers who have most recently posted in the group's scope.
-// Past the country, it only looks at the condition that the scope adds, since a group that has
+// Past the kind, it only looks at the condition that the scope adds, since a group that has
 // widened already has every seller in the better ones.
 fn Market.gather(self, edit group: Group) {
   claim group.ad == old group.ad and group.now == old group.now and group.scope == old group.scope
@@ -94,10 +101,41 @@ fn Market.gather(self, edit group: Group) {
 
   Ad { model, city, .. } = group.ad
   condition = group.scope.worst_condition(group.ad).name
-  if group.scope is :city {
-    fill(edit group, @catalogue, @entries.all_by(it => it.city).under((model, condition, city)))
-  } else {
-    fill(edit group, @catalogue, @entries.all_by(it => it.country).under((model, condition)))
+  match group.scope {
+    :city =>
+      fill(edit group, @catalogue, @entries.all_by(it => it.city).under((model, condition, city)))
+    :country =>
+      fill(edit group, @catalogue, @entries.all_by(it => it.country).under((model, condition)))
+    :same_or_worse if group.ad.condition is :used => {}  // No condition is worse.
+    :kind | :down_to_tokunbo | :same_or_worse => @fill_from_kind(edit group)
+  }
+}
+
+// One model's ads in one condition that are still to be offered, latest first.
+type Walk {
+  latest: Entry,
+  earlier: store.Iter<Id, Entry, store.InMemory, store.ByIndex<(Name, Text, Number)>>,
+}
+
+// Merges a walk for each model of the kind. An index by kind would need no merge, but then a model
+// couldn't change its kind without rewriting all of its ads.
+fn Market.fill_from_kind(self, edit group: Group) {
+  condition = group.scope.worst_condition(group.ad)
+  var walks = List<Walk>()
+  for model in @catalogue.models_like(group.ad.model) {
+    var earlier = @entries.all_by(it => it.country).under((model, condition.name)).reversed()
+    latest = earlier.next()?.value() else continue
+    walks.push(Walk { latest, earlier })
+  }
+
+  while not group.is_full() {
+    at = walks.find_max_by(walk => (walk.latest.arrival, walk.latest.listing.posted)) else break
+    group.offer(walks[at].latest.listing, @catalogue)
+    if walks[at].earlier.next()?.value() is some(entry) {
+      walks[at].latest = entry
+    } else {
+      walks.swap_remove(at)
+    }
   }
 }
 
@@ -231,7 +269,8 @@ pub fn Market.post(edit self, listing: Listing) -> Outcome {
   @remove(ad.id)
   number = @last_number(ad.model) + 1
   @last_numbers.put(ad.model, number)
-  @entries.insert(ad.id, Entry { listing, number })
+  @last_arrival += 1
+  @entries.insert(ad.id, Entry { listing, number, arrival: @last_arrival })
   verdict = take judged else return :unranked
   if verdict.is_in_cheapest(verdicts.max_percent) {
     @bargains.insert((ad.model, number), Frozen.of(verdict))

@@ -1,5 +1,5 @@
 import ./groups { Scope }
-import ./samples { generator, monday, on_monday }
+import ./samples { generator, monday, on_monday, small_kind }
 
 fn market_of(posted: [Ad]) -> Market {
   var market = Market {}
@@ -21,7 +21,7 @@ fn peer_ids(market: Market, ad: Ad, scope: Scope, now: Moment = monday) -> List<
 
 // ## Groups
 
-test "each scope reaches further, but never to a better condition or another model" {
+test "each scope reaches further, but never to a better condition or an unlike model" {
   market = market_of([
     generator("near", 100, :tokunbo),
     generator("far", 100, :tokunbo, "kano"),
@@ -73,6 +73,16 @@ test "a price counts if it's dated up to a day ahead" {
 test "a busy market's group is its latest 29 sellers" {
   market = market_of(List.filled_by(40, i => generator("s{i}", 100)))
   expect peer_ids(market, generator("bola", 90), :city) == List.filled_by(29, i => "s{39 - i}")
+}
+
+test "a kind's peers follow the model's, in order of arrival whatever their dates" {
+  var market = Market {}
+  for i, model in ["firman", "honda", "tiger", "unlike", "tiger", "honda"] {
+    _ = market.post(Listing { ad: Ad { ..generator("s{i}", 100), model }, posted: monday - 1m * i })
+  }
+
+  market.catalogue = small_kind([("firman", 1), ("honda", 1), ("tiger", 1)])
+  expect peer_ids(market, generator("bola", 90), :kind) == ["s0", "s5", "s4", "s2", "s1"]
 }
 
 // ## Judging

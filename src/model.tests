@@ -3,6 +3,7 @@
 import random
 import ./ads { Ad, Condition, Listing }
 import ./groups { Peer }
+import ./kinds { Membership }
 import ./market { Bargain, Market, Number }
 import ./samples { monday }
 import ./subscriptions { Subscription, Wish }
@@ -13,6 +14,7 @@ type Model {
   oldest_first: List<Listing> = [],
   ranked: List<Ranked> = [],  // Every listed ad that was ranked, however dear.
   arrivals: List<Text> = [],  // The model of each ad that has ever been taken.
+  catalogue: Map<Text, Membership> = Map(),
 }
 
 fn Model.last_number(self, model: Str) -> Int { @arrivals.count(other => other == model) }
@@ -29,7 +31,23 @@ fn steps_for(condition: Condition) -> List<(Text, Condition)> {
     :used => []
   }
 
-  [("city", condition), ("country", condition)] + worse.map(it => ("same_or_worse", it))
+  [("city", condition), ("country", condition), ("kind", condition)]
+    + worse.map(it => ("same_or_worse", it))
+}
+
+// Returns a listing as the ad's group would have it, or none if their models aren't alike.
+fn Model.peer(self, ad: Ad, listing: Listing) -> Peer? {
+  peer = Peer { ad: listing.ad, posted: listing.posted }
+  if peer.ad.model == ad.model { return peer }
+  judged = try @catalogue.get(ad.model)
+  own = try @catalogue.get(peer.ad.model)
+  if judged.kind != own.kind { return none }
+  scaled = (peer.ad.price * judged.worth).floor_div(own.worth)
+  Peer { ..peer, counts_as: max(1, min(scaled, 1_000_000_000_000)) }
+}
+
+fn sorted_amounts(peers: [Peer]) -> List<Int> {
+  peers.map(peer => Int(peer.counts_as else peer.ad.price)).sorted()
 }
 
 // Returns the scope's name and the group, or none if even the widest has too few sellers.
@@ -38,11 +56,12 @@ fn Model.group(self, ad: Ad, now: Moment) -> (Text, List<Peer>)? {
   for (scope, condition) in steps_for(ad.condition) {
     for listing in @oldest_first.reversed() {
       other = listing.ad
-      if other.model != ad.model or other.id == ad.id or other.seller == ad.seller { continue }
+      if other.id == ad.id or other.seller == ad.seller { continue }
       if has_lapsed(listing, 336h, now) or latest_by_seller.has(other.seller) { continue }
       if other.condition != condition { continue }
       if scope == "city" and other.city != ad.city { continue }
-      latest_by_seller[other.seller] = Peer { ad: other, posted: listing.posted }
+      if scope is "city" | "country" and other.model != ad.model { continue }
+      latest_by_seller[other.seller] = @peer(ad, listing) else continue
     }
 
     if latest_by_seller.size >= 9 {
@@ -90,7 +109,7 @@ fn post_to_both(edit market: Market, edit model: Model, ad: Ad, now: Moment) -> 
   }
 
   :ranked(verdict) = outcome else panic("the ad wasn't ranked")
-  prices = peers.map(peer => Int(peer.ad.price)).sorted()
+  prices = sorted_amounts(peers)
   median = prices[prices.size / 2]
   expect verdict.group.scope.label == scope
   expect verdict.group.peers == peers
@@ -106,12 +125,13 @@ fn post_to_both(edit market: Market, edit model: Model, ad: Ad, now: Moment) -> 
 
   expect verdict.median() == median
   is_low_for_a_condition = Condition.all.any(condition => {
-    asked = peers.filter(peer => peer.ad.condition == condition).map(peer => peer.ad.price).sorted()
+    asked = sorted_amounts(peers.filter(peer => peer.ad.condition == condition))
     asked.get(asked.size / 2) is some(middle) and 2 * ad.price < middle
   })
 
   expect verdict.needs_caution() == (2 * ad.price < median or is_low_for_a_condition)
-  if peers.size == 29 { "full" } else { scope }
+  reach = if peers.size == 29 { "full" } else { scope }
+  if peers.all(peer => peer.ad.model == ad.model) { reach } else { "{reach}, mixed" }
 }
 
 // ## Buyers
@@ -190,11 +210,30 @@ fn random_wish(edit rng: random.Rng) -> Wish {
   }
 }
 
-fn run_history(seed: u64, steps: Size) -> Set<Text> {
+// One kind has a model's name, and the other begins with it.
+fn random_kind(edit rng: random.Rng) -> Text {
+  ["firman", "firman", "firman-like"][skewed(edit rng)]
+}
+
+fn change_catalogue(edit rng: random.Rng, edit market: Market, edit model: Model) {
+  name = ["firman", "firman2", "honda"][rng.below(3)]
+  if rng.below(4) == 0 {
+    market.catalogue.remove(name)
+    model.catalogue.swap_remove(name)
+  } else {
+    membership = Membership { kind: random_kind(edit rng), worth: [1, 100, 130, 170][rng.below(4)] }
+    market.catalogue.put(name, membership)
+    model.catalogue[name] = membership
+  }
+}
+
+fn run_history(seed: u64, steps: Size, has_kinds: Bool) -> Set<Text> {
   var rng = random.new(seed), market = Market(), model = Model {}, now = monday
   var buyers = List.filled_by(6, _ => subscribe(market, model, random_wish(edit rng), none))
   var outcomes = Set<Text>()
   for _ in 0..steps {
+    if has_kinds and rng.below(10) == 0 { change_catalogue(edit rng, edit market, edit model) }
+
     // Now and then the site is quiet for days, or the clock is set back.
     now += match rng.below(200) {
       0 => 120h
@@ -213,8 +252,11 @@ fn run_history(seed: u64, steps: Size) -> Set<Text> {
 
     var ad = if rng.below(10) == 0 and rng.choice(model.oldest_first) is some(known) {
       copy known.ad
-    } else {
+    } else if not has_kinds {
       random_ad(edit rng)
+    } else {
+      // Most are used, so that even a whole kind is often short of better ones.
+      Ad { ..random_ad(edit rng), condition: Condition.all[2 - skewed(edit rng)] }
     }
 
     // Aim some edits and removals at the newest ads, which buyers may not have been sent yet.
@@ -238,7 +280,7 @@ fn run_history(seed: u64, steps: Size) -> Set<Text> {
 
 test "the market and its buyers agree with plain lists, in histories that reach every outcome" {
   set_time_limit(120s)
-  outcomes = run_history(u64(each(0..10)), 1_500)
+  outcomes = run_history(u64(each(0..10)), 1_500, has_kinds: false)
   expect outcomes.keys().sorted() == [
     "city",
     "country",
@@ -251,4 +293,19 @@ test "the market and its buyers agree with plain lists, in histories that reach 
     "sent at 50%",
     "unranked",
   ]
+}
+
+test "they also agree while models join, leave and change kinds" {
+  set_time_limit(120s)
+  outcomes = run_history(u64(each(0..10)), 1_500, has_kinds: true)
+  for outcome in [
+    "city",
+    "country",
+    "full, mixed",
+    "kind, mixed",
+    "same_or_worse, mixed",
+    "unranked",
+  ] {
+    expect outcomes.has(outcome)
+  }
 }
