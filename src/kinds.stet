@@ -26,6 +26,8 @@ pub fn Catalogue.new() -> Catalogue { Catalogue {} }
 
 pub spec fn Catalogue.membership(self, model: Name) -> Membership? { @models.row(model) }
 
+pub fn Catalogue.kind_of(self, model: Name) -> Name? { @models.get(model)?.kind }
+
 // Whether these are one model, or two of one kind.
 pub spec fn Catalogue.are_alike(self, model: Name, other: Name) -> Bool {
   model == other
@@ -73,7 +75,7 @@ pub fn Catalogue.put(edit self, model: Name, membership: Membership) {
     other == model or @membership(other) == (old self).membership(other)
   }
 
-  is_member = @models.get(model)?.kind == membership.kind
+  is_member = @kind_of(model) == membership.kind
   if not is_member and @models.count_by(it => it.kind, membership.kind) >= max_models_per_kind {
     fail Rejection.quota
   }

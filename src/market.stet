@@ -19,7 +19,10 @@ const bargain_lifetime: Duration = 24h
 // Posts wait for a change, so the job that removes ads from the future takes this many at a time.
 const removals_per_change = 500
 
-// A model's ads are numbered from 1 as they arrive. That orders them even if the clock is set back.
+// What a buyer can subscribe to.
+pub type Topic = model(Name) | kind(Name)
+
+// A topic's ads are numbered from 1 as they arrive. That orders them even if the clock is set back.
 pub type Number = Int where it >= 0
 
 data Entry {
@@ -27,6 +30,8 @@ data Entry {
   number: Number,
   // Orders the ads of all models. It's 0 if a broker without kinds saved this.
   arrival: Number = 0,
+  // The kind that its model was in when it arrived, and its number there.
+  in_kind: KindKey? = none,
 }
 
 // The first two serve the scopes, and list a model's ads in order of arrival. A Text is the name of
@@ -50,7 +55,11 @@ EntryIndexes is store.Indexes<Id, Entry> {
   }
 }
 
+// A model and one of its numbers.
 pub type BargainKey = (Name, Number)
+
+// A kind and one of its numbers.
+type KindKey = (Name, Number)
 
 data BargainIndexes { lapses: store.Due }
 
@@ -66,8 +75,12 @@ pub type Market {
   bargains: store.Table<BargainKey, Frozen<Verdict>, store.InMemory, BargainIndexes> =
     store.Table(),
 
+  // Where to find the bargain of each ad that has one and belongs to a kind.
+  kind_bargains: store.Table<KindKey, BargainKey> = store.Table(),
+
   // These outlast their ads, so that a number that a buyer has seen is never given out again.
   last_numbers: store.Table<Name, Number> = store.Table(),
+  last_kind_numbers: store.Table<Name, Number> = store.Table(),
 
   last_arrival: Number = 0,
 }
@@ -86,7 +99,12 @@ pub const database = saved_state.Database<Market>.new()
 
 pub fn Market.new() -> Market { Market {} }
 
-pub fn Market.last_number(self, model: Name) -> Number { @last_numbers.get(model) else 0 }
+pub fn Market.last_number(self, topic: Topic) -> Number {
+  match topic {
+    :model(model) => @last_numbers.get(model) else 0
+    :kind(kind) => @last_kind_numbers.get(kind) else 0
+  }
+}
 
 // ## Judging
 
@@ -221,7 +239,8 @@ pub fn Market.post(edit self, listing: Listing) -> Outcome {
   claim if fails { was.has_full_quota(listing) }
   claim if fails or is_repeat { identical(self, was) }
 
-  // Any other is judged against the ads that were there, and listed under the next number.
+  // Any other is judged against the ads that were there, and listed under the next number of its
+  // model and of its kind.
   claim if succeeds {
     match result {
       :repeat => true
@@ -231,26 +250,34 @@ pub fn Market.post(edit self, listing: Listing) -> Outcome {
   }
 
   claim if succeeds and not is_repeat {
-    @lists(listing)
-      and @last_number(listing.ad.model) == was.last_number(listing.ad.model) + 1
-      and every id: Id {
-        id == listing.ad.id or @entries.row(id) == was.entries.row(id)
-      }
+    @lists(listing) and every id: Id {
+      id == listing.ad.id or @entries.row(id) == was.entries.row(id)
+    }
   }
 
-  // It's kept as a bargain exactly if it's in the cheaper half. An edit takes away the ad's old
-  // bargain, and nobody else's.
-  spec key = (listing.ad.model, was.last_number(listing.ad.model) + 1)
+  claim if succeeds and not is_repeat { @has_numbered(was, listing.ad) }
+
+  // It's kept as a bargain under those numbers exactly if it's in the cheaper half. An edit takes
+  // away the ad's old bargain, and nobody else's.
   claim if succeeds and not is_repeat and was.is_valid() {
-    if result is :ranked(verdict) and 2 * verdict.rank <= verdict.group.peers.size + 1 {
-      @bargains.row(key) is some(kept) and kept == verdict
-    } else {
-      @bargains.row(key) is none
+    every topic: Topic {
+      if was.would_join(listing.ad, topic) {
+        if result is :ranked(verdict) and 2 * verdict.rank <= verdict.group.peers.size + 1 {
+          @bargain_at(topic, @last_number(topic)) is some(kept) and kept == verdict
+        } else {
+          @bargain_at(topic, @last_number(topic)) is none
+        }
+      }
     }
   }
 
   claim if succeeds and not is_repeat and was.is_valid() {
-    every other: BargainKey { other == key or @keeps_unless_for(was, other, listing.ad.id) }
+    every topic: Topic {
+      every number: Number {
+        (was.would_join(listing.ad, topic) and number == @last_number(topic))
+          or @keeps_unless_for(was, topic, number, listing.ad.id)
+      }
+    }
   }
 
   claim if was.is_valid() { @is_valid() }
@@ -267,16 +294,30 @@ pub fn Market.post(edit self, listing: Listing) -> Outcome {
 
   judged = @judge(ad, now)
   @remove(ad.id)
-  number = @last_number(ad.model) + 1
-  @last_numbers.put(ad.model, number)
-  @last_arrival += 1
-  @entries.insert(ad.id, Entry { listing, number, arrival: @last_arrival })
+  entry = @add_entry(listing)
   verdict = take judged else return :unranked
   if verdict.is_in_cheapest(verdicts.max_percent) {
-    @bargains.insert((ad.model, number), Frozen.of(verdict))
+    @bargains.insert((ad.model, entry.number), Frozen.of(verdict))
+    if entry.in_kind is some(key) { @kind_bargains.insert(key, (ad.model, entry.number)) }
   }
 
   :ranked(verdict)
+}
+
+// Lists an ad under the next number of its model, and of the kind that its model is now in.
+fn Market.add_entry(edit self, listing: Listing) -> Entry {
+  model = listing.ad.model
+  @last_arrival += 1
+  var entry = Entry { listing, number: @last_number(:model(model)) + 1, arrival: @last_arrival }
+  @last_numbers.put(model, entry.number)
+  if @catalogue.kind_of(model) is some(kind) {
+    number = @last_number(:kind(kind)) + 1
+    @last_kind_numbers.put(kind, number)
+    entry.in_kind = (kind, number)
+  }
+
+  @entries.insert(listing.ad.id, entry)
+  entry
 }
 
 // Forgets an ad, if there is one with this id. Buyers who haven't been sent it yet won't be.
@@ -288,37 +329,61 @@ pub fn Market.remove(edit self, id: Id) {
   }
 
   claim if (old self).is_valid() {
-    @is_valid() and every key: BargainKey { @keeps_unless_for(old self, key, id) }
+    @is_valid() and every topic: Topic {
+      every number: Number { @keeps_unless_for(old self, topic, number, id) }
+    }
   }
 
   entry = @entries.get(id) else return
   @entries.remove(id)
+  @remove_bargain_of(entry)
+}
+
+fn Market.remove_bargain_of(edit self, entry: Entry) {
   @bargains.remove((entry.listing.ad.model, entry.number))
+  if entry.in_kind is some(key) { @kind_bargains.remove(key) }
 }
 
 // ## Bargains
 
-// An ad that's cheap enough for some subscription, as it was judged when it arrived.
+// An ad that's cheap enough for some subscription, as it was judged when it arrived. The number
+// is that of the topic that it was found by.
 pub data Bargain { number: Number, verdict: Frozen<Verdict> }
 
 pub fn Bargain.is_fresh(self, now: Moment) -> Bool {
   -groups.max_ahead <= now - @verdict.group.now < bargain_lifetime
 }
 
-pub fn Market.next_bargain(self, model: Name, after: Number) -> Bargain? {
+pub fn Market.next_bargain(self, topic: Topic, after: Number) -> Bargain? {
   claim if result is some(bargain) {
-    bargain.number > after and @bargain_at(model, bargain.number) == bargain.verdict
+    bargain.number > after and @bargain_at(topic, bargain.number) == bargain.verdict
   }
 
   claim every number: Number {
-    if number > after and @bargain_at(model, number) is not none {
+    if number > after and @bargain_at(topic, number) is not none {
       result is some(bargain) and bargain.number <= number
     }
   }
 
-  later = @bargains.all().under(model).after((model, after))
-  ((_, number), verdict) = try later.limit(1).to_list().first()
-  Bargain { number, verdict }
+  match topic {
+    :model(model) => {
+      (number, verdict) = try first_after(@bargains.all(), model, after)
+      Bargain { number, verdict }
+    }
+    :kind(kind) => {
+      (number, key) = try first_after(@kind_bargains.all(), kind, after)
+      Bargain { number, verdict: @bargains.get(key) else panic("a kind's bargain is kept") }
+    }
+  }
+}
+
+fn first_after<V: Copy + Owned>(
+  take rows: store.Iter<(Name, Number), V>,
+  name: Name,
+  after: Number,
+) -> (Number, V)? {
+  ((_, number), value) = try rows.under(name).after((name, after)).limit(1).to_list().first()
+  (number, value)
 }
 
 // ## Lapsing
@@ -329,7 +394,10 @@ pub fn Market.ad_lapses(self) -> store.Times<Id> { @entries.times(it => it.lapse
 
 pub fn Market.bargain_lapses(self) -> store.Times<BargainKey> { @bargains.times(it => it.lapses) }
 
-pub fn Market.drop_bargain(edit self, key: BargainKey) { @bargains.remove(key) }
+pub fn Market.drop_bargain(edit self, key: BargainKey) {
+  verdict = @bargains.get(key) else return
+  @remove_bargain_of(@entries.get(verdict.group.ad.id) else panic("a bargain's ad is listed"))
+}
 
 // The first batch of ads that are dated too far ahead. Those that are nearest to counting again
 // come first.

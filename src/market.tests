@@ -212,7 +212,7 @@ test "ads from the future are removed in batches, with their bargains but not th
     _ = market.post(Listing { ad: Ad { ..ad, price: 1_000 - i }, posted: monday + 1ms })
   }
 
-  expect market.next_bargain("firman", 0) is not none
+  expect market.next_bargain(:model("firman"), 0) is not none
   expect not market.remove_future_ads(monday + 1ms - 24h)
 
   now = monday - 24h
@@ -222,6 +222,6 @@ test "ads from the future are removed in batches, with their bargains but not th
   }
 
   expect not market.remove_future_ads(now)
-  expect market.next_bargain("firman", 0) is none
-  expect market.last_number("firman") == 609
+  expect market.next_bargain(:model("firman"), 0) is none
+  expect market.last_number(:model("firman")) == 609
 }

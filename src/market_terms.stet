@@ -3,8 +3,11 @@ part of market
 
 // ## The saved state
 
-pub spec fn Market.bargain_at(self, model: Name, number: Number) -> Frozen<Verdict>? {
-  @bargains.row((model, number))
+pub spec fn Market.bargain_at(self, topic: Topic, number: Number) -> Frozen<Verdict>? {
+  match topic {
+    :model(model) => @bargains.row((model, number))
+    :kind(kind) => @bargains.row(try @kind_bargains.row((kind, number)))
+  }
 }
 
 // Each ad has a number of its own, and each bargain is for an ad that's still listed as it was
@@ -16,7 +19,8 @@ pub spec fn Market.is_valid(self) -> Bool {
 spec fn Market.has_numbered_ads(self) -> Bool {
   every id: Id {
     if @entries.row(id) is some(entry) {
-      entry.listing.ad.id == id and 1 <= entry.number <= @last_number(entry.listing.ad.model)
+      entry.listing.ad.id == id
+        and 1 <= entry.number <= @last_number(:model(entry.listing.ad.model))
     }
   }
 }
@@ -48,20 +52,26 @@ pub proof fn new_market_is_valid() { claim Market {}.is_valid() }
 // No number is given out again, and no bargain appears or changes under one that a subscription
 // may have passed.
 spec fn Market.follows(self, before: Market) -> Bool {
-  (every model: Name { @last_number(model) >= before.last_number(model) })
+  (every topic: Topic { @last_number(topic) >= before.last_number(topic) })
     and every key: BargainKey {
-      if key.1 <= before.last_number(key.0) and @bargains.row(key) is some(verdict) {
+      if key.1 <= before.last_number(:model(key.0)) and @bargains.row(key) is some(verdict) {
         before.bargains.row(key) == verdict
       }
     }
 }
 
 // Whether this is the bargain that was kept before, unless that was for the given ad.
-spec fn Market.keeps_unless_for(self, before: Market, key: BargainKey, id: Id) -> Bool {
-  if before.bargains.row(key) is some(verdict) and verdict.group.ad.id == id {
-    @bargains.row(key) is none
+spec fn Market.keeps_unless_for(
+  self,
+  before: Market,
+  topic: Topic,
+  number: Number,
+  id: Id,
+) -> Bool {
+  if before.bargain_at(topic, number) is some(verdict) and verdict.group.ad.id == id {
+    @bargain_at(topic, number) is none
   } else {
-    @bargains.row(key) == before.bargains.row(key)
+    @bargain_at(topic, number) == before.bargain_at(topic, number)
   }
 }
 
@@ -166,6 +176,22 @@ proof fn too_few_sellers(market: Market, group: Group) {
 }
 
 // ## Posting
+
+// Whether an ad that arrived now would belong to this topic.
+pub spec fn Market.would_join(self, ad: Ad, topic: Topic) -> Bool {
+  match topic {
+    :model(model) => ad.model == model
+    :kind(kind) => @catalogue.membership(ad.model)?.kind == kind
+  }
+}
+
+// Whether each topic that the ad joined has given out one number, and no other has given any.
+spec fn Market.has_numbered(self, before: Market, ad: Ad) -> Bool {
+  every topic: Topic {
+    @last_number(topic)
+      == before.last_number(topic) + if before.would_join(ad, topic) { 1 } else { 0 }
+  }
+}
 
 // Whether the seller has 200 other ads for this model, all under 14 days old and at most a day
 // ahead.

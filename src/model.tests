@@ -4,20 +4,20 @@ import random
 import ./ads { Ad, Condition, Listing }
 import ./groups { Peer }
 import ./kinds { Membership }
-import ./market { Bargain, Market, Number }
+import ./market { Bargain, Market, Number, Topic }
 import ./samples { monday }
 import ./subscriptions { Subscription, Wish }
 
-data Ranked { number: Int, listing: Listing, rank: Int, out_of: Int }
+data Ranked { topic: Topic, number: Int, listing: Listing, rank: Int, out_of: Int }
 
 type Model {
   oldest_first: List<Listing> = [],
-  ranked: List<Ranked> = [],  // Every listed ad that was ranked, however dear.
-  arrivals: List<Text> = [],  // The model of each ad that has ever been taken.
+  ranked: List<Ranked> = [],   // Every listed ad that was ranked, however dear, under each topic.
+  arrivals: List<Topic> = [],  // The topics of each ad that has ever been taken.
   catalogue: Map<Text, Membership> = Map(),
 }
 
-fn Model.last_number(self, model: Str) -> Int { @arrivals.count(other => other == model) }
+fn Model.last_number(self, topic: Topic) -> Int { @arrivals.count(other => other == topic) }
 
 fn has_lapsed(listing: Listing, lifetime: Duration, now: Moment) -> Bool {
   listing.posted + lifetime <= now or listing.posted > now + 24h
@@ -80,7 +80,7 @@ fn Model.remove(edit self, id: Str) {
 fn Model.owed(self, wish: Wish, after: Int, now: Moment) -> List<Ranked> {
   @ranked.filter(it => {
     ad = it.listing.ad
-    ad.model == wish.model
+    it.topic == wish.topic
       and (wish.condition else ad.condition) == ad.condition
       and (wish.city else ad.city) == ad.city
       and it.rank <= it.out_of * wish.percent / 100
@@ -102,7 +102,9 @@ fn post_to_both(edit market: Market, edit model: Model, ad: Ad, now: Moment) -> 
 
   model.remove(ad.id)
   model.oldest_first.push(listing)
-  model.arrivals.push(ad.model)
+  var topics: List<Topic> = [:model(ad.model)]
+  if model.catalogue.get(ad.model) is some(membership) { topics.push(:kind(membership.kind)) }
+  model.arrivals.extend(topics)
   (scope, peers) = model.group(ad, now) else {
     expect outcome is :unranked
     return "unranked"
@@ -116,12 +118,10 @@ fn post_to_both(edit market: Market, edit model: Model, ad: Ad, now: Moment) -> 
   place = (prices + [ad.price]).sorted().find_last_where(price => price == ad.price)
     else panic("the ad's price is in the list")
   expect verdict.rank == place + 1
-  model.ranked.push(Ranked {
-    number: model.last_number(ad.model),
-    listing,
-    rank: place + 1,
-    out_of: peers.size + 1,
-  })
+  for topic in topics {
+    number = model.last_number(topic)
+    model.ranked.push(Ranked { topic, number, listing, rank: place + 1, out_of: peers.size + 1 })
+  }
 
   expect verdict.median() == median
   is_low_for_a_condition = Condition.all.any(condition => {
@@ -141,7 +141,7 @@ type Buyer { subscription: Subscription, last_given: Int, read_to: Int }
 
 fn subscribe(market: Market, model: Model, wish: Wish, after: Number?) -> Buyer {
   subscription = Subscription(market, wish, after)
-  start = after else model.last_number(wish.model)
+  start = after else model.last_number(wish.topic)
   expect subscription.position == start
   Buyer { subscription, last_given: start, read_to: start }
 }
@@ -153,12 +153,19 @@ fn Buyer.read(edit self, market: Market, model: Model, now: Moment, limit: Size)
   while got.size < limit and @subscription.is_behind(market) {
     Bargain { number, verdict } = @subscription.advance(market, now) else continue
     listing = Listing { ad: verdict.group.ad, posted: verdict.group.now }
-    got.push(Ranked { number, listing, rank: verdict.rank, out_of: verdict.out_of() })
+    got.push(Ranked {
+      topic: wish.topic,
+      number,
+      listing,
+      rank: verdict.rank,
+      out_of: verdict.out_of(),
+    })
+
     @last_given = number
   }
 
   expect got == model.owed(wish, @read_to, now).first_items(limit)
-  @read_to = if got.size == limit { @last_given } else { model.last_number(wish.model) }
+  @read_to = if got.size == limit { @last_given } else { model.last_number(wish.topic) }
   got
 }
 
@@ -171,11 +178,12 @@ fn Buyer.take_turn(
   now: Moment,
 ) -> List<Text> {
   match rng.below(12) {
-    0 => self = subscribe(market, model, random_wish(edit rng), none)
-    1 => self = subscribe(market, model, random_wish(edit rng), 0)
+    0 => self = subscribe(market, model, random_wish(edit rng, model), none)
+    1 => self = subscribe(market, model, random_wish(edit rng, model), 0)
     2..=4 => {
       self = subscribe(market, model, @subscription.wish, @last_given)
-      return @read(market, model, now, 1).map(_ => "resumed")
+      return @read(market, model, now, 1)
+        .map(it => if it.topic is :kind(_) { "resumed a kind" } else { "resumed" })
     }
     else => {}
   }
@@ -200,10 +208,14 @@ fn random_ad(edit rng: random.Rng) -> Ad {
   }
 }
 
-fn random_wish(edit rng: random.Rng) -> Wish {
+fn random_wish(edit rng: random.Rng, model: Model) -> Wish {
   like = random_ad(edit rng)
   Wish {
-    model: like.model,
+    topic: if not model.catalogue.is_empty() and rng.below(2) == 0 {
+      :kind(random_kind(edit rng))
+    } else {
+      :model(like.model)
+    },
     condition: if rng.below(3) == 0 { like.condition } else { none },
     city: if rng.below(3) == 0 { like.city } else { none },
     percent: if rng.below(2) == 0 { 50 } else { 5 + rng.below(46) },
@@ -229,7 +241,7 @@ fn change_catalogue(edit rng: random.Rng, edit market: Market, edit model: Model
 
 fn run_history(seed: u64, steps: Size, has_kinds: Bool) -> Set<Text> {
   var rng = random.new(seed), market = Market(), model = Model {}, now = monday
-  var buyers = List.filled_by(6, _ => subscribe(market, model, random_wish(edit rng), none))
+  var buyers = List.filled_by(6, _ => subscribe(market, model, random_wish(edit rng, model), none))
   var outcomes = Set<Text>()
   for _ in 0..steps {
     if has_kinds and rng.below(10) == 0 { change_catalogue(edit rng, edit market, edit model) }
@@ -303,6 +315,7 @@ test "they also agree while models join, leave and change kinds" {
     "country",
     "full, mixed",
     "kind, mixed",
+    "resumed a kind",
     "same_or_worse, mixed",
     "unranked",
   ] {

@@ -45,7 +45,7 @@ pub fn parse(line: [u8]) -> Request {
 
 fn parse_wish(model: Str, condition: Str, city: Str, percent: Str) -> Wish {
   Wish {
-    model: parse_model(model),
+    topic: :model(parse_model(model)),
     condition: if condition == "*" { none } else { parse_condition(condition) },
     city: if city == "*" { none } else { parse_city(city) },
     percent: Percent.of(parse_number(percent, :percent)) else fail Rejection.percent,

@@ -10,7 +10,7 @@ test "an ad's model, condition and city are read in any case, and its ids exactl
 }
 
 test "a subscription can leave the condition and the city open" {
-  anywhere = Wish { model: "firman", condition: none, city: none, percent: 5 }
+  anywhere = Wish { topic: :model("firman"), condition: none, city: none, percent: 5 }
   expect parse("SUB Firman * * 5") == :subscribe(anywhere, none)
   expect parse("SUB firman new Kano 50 7")
     == :subscribe(Wish { ..anywhere, condition: :new, city: "kano", percent: 50 }, 7)

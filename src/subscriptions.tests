@@ -1,7 +1,8 @@
 import ./ads { Ad }
-import ./samples { generator, monday, on_monday }
+import ./kinds { Membership }
+import ./samples { generator, monday, on_monday, small_kind }
 
-const cheapest_fifth = Wish { model: "firman", condition: none, city: none, percent: 20 }
+const cheapest_fifth = Wish { topic: :model("firman"), condition: none, city: none, percent: 20 }
 
 // Twenty sellers ask 200 for a used generator in Lagos, and then these ads arrive.
 fn market_with(posted: [Ad]) -> Market {
@@ -42,7 +43,7 @@ test "a buyer gets just the model, condition, city and share that they asked for
   expect all_matches(state, Wish { ..cheapest_fifth, percent: 5 }) == ["lagos"]
   expect all_matches(state, Wish { ..cheapest_fifth, city: "kano" }) == ["kano"]
   expect all_matches(state, Wish { ..cheapest_fifth, condition: :new }) == ["new"]
-  expect all_matches(state, Wish { ..cheapest_fifth, model: "firma" }) == []
+  expect all_matches(state, Wish { ..cheapest_fifth, topic: :model("firma") }) == []
 }
 
 test "a subscription starts with the next ad, and gets each bargain once" {
@@ -74,4 +75,46 @@ test "a bargain isn't sent if it's dated over a day ahead" {
   state = market_with([generator("ahead", 100)])
   expect all_matches(state, cheapest_fifth, monday - 24h) == ["ahead"]
   expect all_matches(state, cheapest_fifth, monday - 24h - 1ms) == []
+}
+
+// ## Kinds
+
+fn kind_matches(state: Market, kind: Name) -> List<Text> {
+  all_matches(state, Wish { ..cheapest_fifth, topic: :kind(kind) })
+}
+
+test "an ad stays in the kind that it arrived in until it's edited" {
+  var state = market_with([generator("before", 100)])
+  state.catalogue = small_kind([("firman", 1)])
+  for id in ["repeated", "edited"] { _ = state.post(on_monday(generator(id, 100))) }
+
+  // A kind that has a model's name is still another topic.
+  state.catalogue.put("firman", Membership { kind: "firman", worth: 1 })
+  expect kind_matches(state, "small") == ["repeated", "edited"]
+  expect kind_matches(state, "firman") == []
+
+  expect state.post(on_monday(generator("repeated", 100))) is :repeat
+  _ = state.post(on_monday(generator("edited", 99)))
+  expect kind_matches(state, "small") == ["repeated"]
+  expect kind_matches(state, "firman") == ["edited"]
+  expect all_matches(state, cheapest_fifth) == ["before", "repeated", "edited"]
+}
+
+test "a kind's numbers go on after it has been emptied" {
+  var state = market_with([])
+  for number in 1..=2 {
+    state.catalogue.put("firman", Membership { kind: "small", worth: 1 })
+    _ = state.post(on_monday(generator("bola", 100)))
+    expect state.next_bargain(:kind("small"), 0)?.number == number
+    state.remove("bola")
+    state.catalogue.remove("firman")
+  }
+}
+
+test "a bargain that's dropped is gone from its kind too" {
+  var state = market_with([])
+  state.catalogue = small_kind([("firman", 1)])
+  for id in ["dropped", "kept"] { _ = state.post(on_monday(generator(id, 100))) }
+  state.drop_bargain(("firman", 21))
+  expect kind_matches(state, "small") == ["kept"]
 }
