@@ -1,7 +1,7 @@
 // Parses a line into a request. README.md describes the protocol.
 import ./ads { Ad, Condition, Id, Naira, Name }
 import ./kinds { Membership, Worth }
-import ./market { Number }
+import ./market { Number, Topic }
 import ./rejection { Rejection }
 import ./subscriptions { Wish }
 import ./verdicts { Percent }
@@ -34,18 +34,27 @@ pub fn parse(line: [u8]) -> Request {
     }
     ["UNKIND", model] => :clear_kind(parse_model(model))
     ["SUB", model, condition, city, percent] =>
-      :subscribe(parse_wish(model, condition, city, percent), none)
-    ["SUB", model, condition, city, percent, after] =>
-      :subscribe(parse_wish(model, condition, city, percent), parse_number(after, :after))
+      :subscribe(parse_wish(:model(parse_model(model)), condition, city, percent), none)
+    ["SUB", model, condition, city, percent, after] => :subscribe(
+      parse_wish(:model(parse_model(model)), condition, city, percent),
+      parse_number(after, :after),
+    )
+    ["SUBKIND", kind, condition, city, percent] =>
+      :subscribe(parse_wish(:kind(parse_kind(kind)), condition, city, percent), none)
+    ["SUBKIND", kind, condition, city, percent, after] => :subscribe(
+      parse_wish(:kind(parse_kind(kind)), condition, city, percent),
+      parse_number(after, :after),
+    )
     ["UNSUB", id] => :unsubscribe(parse_number(id, :subscription))
-    ["FEED" | "AD" | "REMOVE" | "KIND" | "UNKIND" | "SUB" | "UNSUB", ..] => fail Rejection.arguments
+    ["FEED" | "AD" | "REMOVE" | "KIND" | "UNKIND" | "SUB" | "SUBKIND" | "UNSUB", ..] =>
+      fail Rejection.arguments
     else => fail Rejection.unknown
   }
 }
 
-fn parse_wish(model: Str, condition: Str, city: Str, percent: Str) -> Wish {
+fn parse_wish(topic: Topic, condition: Str, city: Str, percent: Str) -> Wish {
   Wish {
-    topic: :model(parse_model(model)),
+    topic,
     condition: if condition == "*" { none } else { parse_condition(condition) },
     city: if city == "*" { none } else { parse_city(city) },
     percent: Percent.of(parse_number(percent, :percent)) else fail Rejection.percent,

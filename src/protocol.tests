@@ -14,6 +14,7 @@ test "a subscription can leave the condition and the city open" {
   expect parse("SUB Firman * * 5") == :subscribe(anywhere, none)
   expect parse("SUB firman new Kano 50 7")
     == :subscribe(Wish { ..anywhere, condition: :new, city: "kano", percent: 50 }, 7)
+  expect parse("SUBKIND Small * * 5 7") == :subscribe(Wish { ..anywhere, topic: :kind("small") }, 7)
 }
 
 test "a kind and its model are read in any case" {
@@ -51,6 +52,10 @@ test "a bad line is rejected for the part that's wrong" {
     ("SUB m * * 4", :percent),
     ("SUB m * * 51", :percent),
     ("SUB m * * 20 -1", :after),
+    ("SUBKIND k * *", :arguments),
+    ("SUBKIND * * * 20", :kind),
+    ("SUBKIND k * * 51", :percent),
+    ("SUBKIND k * * 20 -1", :after),
     ("UNSUB all", :subscription),
   ] {
     expect rejection_of(line) == reason
