@@ -548,9 +548,9 @@ test "whatever fails, an ad that races its model's move is sent once, for just o
 //   150,000 got "OK rank 1 of 30 same_or_worse".
 const older_data = embed "../test/older_data/"
 
-fn with_older_data(scenario: fn()) {
-  paths = older_data.map(((name, _)) => "data/{name}")
-  files = List.filled_by(paths.size, i => (paths[i][..], older_data[i].1))
+fn with_data(folder: [(Str, [u8])], scenario: fn()) {
+  paths = folder.map(((name, _)) => "data/{name}")
+  files = List.filled_by(paths.size, i => (paths[i][..], folder[i].1))
   scenarios.run(
     main,
     settings: ["--listen", "127.0.0.1:8090", "FEED_TOKENS=site:{token}"],
@@ -560,7 +560,7 @@ fn with_older_data(scenario: fn()) {
 }
 
 test "a bargain that an older broker kept has the same standing, and today's caution" {
-  with_older_data(() => {
+  with_data(older_data, () => {
     move_clock(1h)
     text = send("buyer", "SUB gen-e new * 20 0")
     [found] = parse_matches(text.lines()[1..]) else panic("expected one match")
@@ -572,12 +572,42 @@ test "a bargain that an older broker kept has the same standing, and today's cau
 }
 
 test "a bargain that an older broker judged by prices from the future keeps its group" {
-  with_older_data(() => {
+  with_data(older_data, () => {
     text = send("buyer", "SUB gen-h * * 20 0")
     expect parse_matches(text.lines()[1..]).map(peer_ids) == [ad_ids(0, 8, "h-used")]
 
     sign_in("feed")
     expect send("feed", "AD later chidi gen-h used lagos 250000") == "OK unranked"
+  })
+}
+
+// A broker with the layout in saved/0004 wrote this data folder, and gave this reply.
+// - For old-a, nine sellers ask 200,000, and a tenth asks 150,000.
+// - For old-x and old-y, these arrived in this order, dated by the minute: x1 at 1, y1 at 2, x2 at
+//   3, y2 at 4, x3 at 7, x4 at 6, x5 at 5 and y3 at 8.
+const data_before_kinds = embed "../test/data_before_kinds/"
+const match_before_kinds: [u8] = embed "../test/match_before_kinds.txt"
+
+test "ads from before kinds count in a kind's groups, but their bargains belong to none" {
+  with_data(data_before_kinds, () => {
+    sign_in("feed")
+    put_in_kind("old", [("old-a", 100), ("old-b", 50)])
+    expect "{send("by-model", "SUB old-a * * 20 0")}\n" == match_before_kinds.utf8_lossy()
+    expect kept_in_kind("buyer", "old") == []
+    expect send("feed", "AD k8 bola old-b used lagos 70000") == "OK rank 1 of 11 kind"
+    found = receive_one("buyer")
+    expect (found.ad.id, found.number, found.median) == ("k8", 1, 100_000)
+  })
+}
+
+test "ads from before kinds go by arrival within a model, by date between models, and last" {
+  with_data(data_before_kinds, () => {
+    sign_in("feed")
+    put_in_kind("old", [("old-x", 1), ("old-y", 1), ("old-z", 1)])
+    expect send("feed", "AD y4 y4 old-y used lagos 200000") == "OK unranked"
+    expect send("feed", "AD z bola old-z used lagos 150000") == "OK rank 1 of 10 kind"
+    expect kept_in_kind("buyer", "old").map(peer_ids)
+      == [["y4", "y3", "x5", "x4", "x3", "y2", "x2", "y1", "x1"]]
   })
 }
 
