@@ -1,6 +1,6 @@
 // Which ads another may be compared with.
 import server/store
-import ./ads { Ad, Condition, Listing, Naira }
+import ./ads { Ad, Condition, Listing, Naira, Name }
 import ./kinds { Catalogue }
 
 // Prices stop counting after this long.
@@ -40,6 +40,15 @@ pub fn Scope.worst_condition(self, ad: Ad) -> Condition {
     :down_to_tokunbo if ad.condition is :new => :tokunbo
     :city | :country | :kind | :down_to_tokunbo => ad.condition
     :same_or_worse => :used
+  }
+}
+
+// Whether this scope may reach any ads of an alike model that the narrower ones didn't.
+pub fn Scope.adds_from(self, ad: Ad, model: Name) -> Bool {
+  match self {
+    :city | :country => model == ad.model
+    :kind => model != ad.model
+    :down_to_tokunbo | :same_or_worse => ad.condition is not :used
   }
 }
 

@@ -109,13 +109,14 @@ pub fn Market.last_number(self, topic: Topic) -> Number {
 // ## Judging
 
 // Adds the latest ad from each of the sellers who have most recently posted in the group's scope.
-// Past the kind, it only looks at the condition that the scope adds, since a group that has
-// widened already has every seller in the better ones.
+// Past the country, it only looks at the models and the condition that the scope adds, since a
+// group that has widened already has every seller in the narrower ones.
 fn Market.gather(self, edit group: Group) {
   claim group.ad == old group.ad and group.now == old group.now and group.scope == old group.scope
-  claim if @has_better_conditions(old group) { @is_gathered(group) }
+  claim if @has_narrower_scopes(old group) { @is_gathered(group) }
   claim if @lists_peers(old group) { @lists_peers(group) }
   claim if has_current_prices(old group) { has_current_prices(group) }
+  claim if has_fair_amounts(old group, @catalogue) { has_fair_amounts(group, @catalogue) }
 
   Ad { model, city, .. } = group.ad
   condition = group.scope.worst_condition(group.ad).name
@@ -124,7 +125,6 @@ fn Market.gather(self, edit group: Group) {
       fill(edit group, @catalogue, @entries.all_by(it => it.city).under((model, condition, city)))
     :country =>
       fill(edit group, @catalogue, @entries.all_by(it => it.country).under((model, condition)))
-    :same_or_worse if group.ad.condition is :used => {}  // No condition is worse.
     :kind | :down_to_tokunbo | :same_or_worse => @fill_from_kind(edit group)
   }
 }
@@ -135,18 +135,67 @@ type Walk {
   earlier: store.Iter<Id, Entry, store.InMemory, store.ByIndex<(Name, Text, Number)>>,
 }
 
+fn Market.walk(self, model: Name, condition: Condition) -> Walk? {
+  claim if result is some(walk) { @is_walked_by(walk) }
+  claim every id: Id {
+    if @entries.row(id) is some(entry)
+        and entry.listing.ad.model == model
+        and entry.listing.ad.condition == condition {
+      result is some(walk) and walk.has_left(id, entry)
+    }
+  }
+
+  var earlier = @entries.all_by(it => it.country).under((model, condition.name)).reversed()
+  spec rows = earlier.rows_left()
+  prove every id: Id {
+    if @entries.row(id) is some(entry)
+        and entry.listing.ad.model == model
+        and entry.listing.ad.condition == condition {
+      earlier.plan.rows.get(id) == entry and rows.has(id)
+    }
+  }
+
+  latest = try earlier.next()?.value()
+  Walk { latest, earlier }
+}
+
 // Merges a walk for each model of the kind. An index by kind would need no merge, but then a model
 // couldn't change its kind without rewriting all of its ads.
 fn Market.fill_from_kind(self, edit group: Group) {
+  claim group.ad == old group.ad and group.now == old group.now and group.scope == old group.scope
+  claim if @has_narrower_scopes(old group) { @is_gathered(group) }
+  claim if @lists_peers(old group) { @lists_peers(group) }
+  claim if has_current_prices(old group) { has_current_prices(group) }
+  claim if has_fair_amounts(old group, @catalogue) { has_fair_amounts(group, @catalogue) }
+
   condition = group.scope.worst_condition(group.ad)
+  models =
+    @catalogue.models_like(group.ad.model).filter(model => group.scope.adds_from(group.ad, model))
   var walks = List<Walk>()
-  for model in @catalogue.models_like(group.ad.model) {
-    var earlier = @entries.all_by(it => it.country).under((model, condition.name)).reversed()
-    latest = earlier.next()?.value() else continue
-    walks.push(Walk { latest, earlier })
+  for done, model in models {
+    invariant every walk in walks { @is_walked_by(walk) }
+    invariant every id: Id {
+      if @entries.row(id) is some(entry)
+          and models[..done].has(entry.listing.ad.model)
+          and entry.listing.ad.condition == condition {
+        any walk in walks { walk.has_left(id, entry) }
+      }
+    }
+
+    walks.push(@walk(model, condition) else continue)
   }
 
   while not group.is_full() {
+    invariant every walk in walks { @is_walked_by(walk) }
+    invariant if @has_narrower_scopes(old group) {
+      every id: Id {
+        if @entries.row(id) is some(entry) {
+          group.accounts_for(entry.listing, @catalogue)
+            or any walk in walks { walk.has_left(id, entry) }
+        }
+      }
+    }
+
     at = walks.find_max_by(walk => (walk.latest.arrival, walk.latest.listing.posted)) else break
     group.offer(walks[at].latest.listing, @catalogue)
     if walks[at].earlier.next()?.value() is some(entry) {
@@ -173,6 +222,7 @@ fn fill<K: store.SavedKey>(
   }
 
   claim if has_current_prices(old group) { has_current_prices(group) }
+  claim if has_fair_amounts(old group, catalogue) { has_fair_amounts(group, catalogue) }
   claim every peer in old group.peers { group.peers.has(peer) }
   claim every peer in group.peers {
     (old group.peers).has(peer) or any id: Id {
@@ -200,8 +250,8 @@ fn Market.judge(self, ad: Ad, now: Moment) -> Verdict? {
   var group = Group(ad, now)
   loop {
     // Each scope that has been left behind had too few sellers.
-    invariant @is_narrowest(ad, group.scope, now) and @has_better_conditions(group)
-    invariant has_current_prices(group)
+    invariant @is_narrowest(ad, group.scope, now) and @has_narrower_scopes(group)
+    invariant has_current_prices(group) and has_fair_amounts(group, @catalogue)
 
     @gather(edit group)
     proof if group.peers.size < 9 { too_few_sellers(self, group) }

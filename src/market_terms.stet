@@ -11,9 +11,13 @@ pub spec fn Market.bargain_at(self, topic: Topic, number: Number) -> Frozen<Verd
 }
 
 // Each ad has a number of its own, and each bargain is for an ad that's still listed as it was
-// judged.
+// judged. Each of a kind's bargains is for an ad that belongs to it, under that ad's number there.
 pub spec fn Market.is_valid(self) -> Bool {
-  @has_numbered_ads() and @has_unique_numbers() and @has_no_stale_bargain()
+  @has_numbered_ads()
+    and @has_unique_numbers()
+    and @has_no_stale_bargain()
+    and @has_kind_numbers()
+    and @has_kind_bargains()
 }
 
 spec fn Market.has_numbered_ads(self) -> Bool {
@@ -47,15 +51,40 @@ spec fn Market.has_no_stale_bargain(self) -> Bool {
   }
 }
 
+spec fn Market.has_kind_numbers(self) -> Bool {
+  every a: Id {
+    if @entries.row(a) is some(one) and one.in_kind is some(key) {
+      1 <= key.1 <= @last_number(:kind(key.0)) and every b: Id {
+        if a != b and @entries.row(b) is some(other) { other.in_kind != key }
+      }
+    }
+  }
+}
+
+spec fn Market.has_kind_bargains(self) -> Bool {
+  every key: KindKey {
+    if @kind_bargains.row(key) is some(place) {
+      @bargains.row(place) is some(verdict)
+        and @entries.row(verdict.group.ad.id) is some(entry)
+        and entry.in_kind == key
+    }
+  }
+}
+
 pub proof fn new_market_is_valid() { claim Market {}.is_valid() }
 
 // No number is given out again, and no bargain appears or changes under one that a subscription
 // may have passed.
 spec fn Market.follows(self, before: Market) -> Bool {
   (every topic: Topic { @last_number(topic) >= before.last_number(topic) })
-    and every key: BargainKey {
+    and (every key: BargainKey {
       if key.1 <= before.last_number(:model(key.0)) and @bargains.row(key) is some(verdict) {
         before.bargains.row(key) == verdict
+      }
+    })
+    and every key: KindKey {
+      if key.1 <= before.last_number(:kind(key.0)) and @kind_bargains.row(key) is some(place) {
+        before.kind_bargains.row(key) == place
       }
     }
 }
@@ -105,14 +134,31 @@ spec fn Market.is_gathered(self, group: Group) -> Bool {
   }
 }
 
-// Whether a group has every eligible seller in a better condition than the worst in its scope.
-spec fn Market.has_better_conditions(self, group: Group) -> Bool {
+// Whether a group has every eligible seller, except in the models and condition that its scope
+// adds.
+spec fn Market.has_narrower_scopes(self, group: Group) -> Bool {
   every id: Id {
     if @entries.row(id) is some(entry) {
-      entry.listing.ad.condition == group.scope.worst_condition(group.ad)
+      (entry.listing.ad.condition == group.scope.worst_condition(group.ad)
+          and group.scope.adds_from(group.ad, entry.listing.ad.model))
         or group.accounts_for(entry.listing, @catalogue)
     }
   }
+}
+
+// Whether a walk has this row still to offer.
+spec fn Walk.has_left(self, id: Id, entry: Entry) -> Bool {
+  @latest == entry or (@earlier.rows_left().has(id) and @earlier.plan.rows.get(id) == entry)
+}
+
+// Whether a walk goes by an index with no limit, and so gives each of its rows, and they're listed.
+spec fn Market.is_walked_by(self, walk: Walk) -> Bool {
+  not walk.earlier.plan.is_limited
+    and walk.earlier.plan.entries is not none
+    and (not @has_numbered_ads() or @lists(walk.latest.listing))
+    and every id: Id {
+      if walk.earlier.plan.rows.get(id) is some(entry) { @entries.row(id) == entry }
+    }
 }
 
 // No peer is made up, or an ad that has been edited or removed.
@@ -129,6 +175,10 @@ spec fn has_current_prices(group: Group) -> Bool {
   }
 }
 
+spec fn has_fair_amounts(group: Group, catalogue: Catalogue) -> Bool {
+  every peer in group.peers { peer.counts_fairly(group.ad, catalogue) }
+}
+
 // An ad is ranked if any scope has nine sellers, and no scope is wider than it has to be.
 spec fn Market.is_judged(self, ad: Ad, now: Moment, outcome: Verdict?) -> Bool {
   verdict = outcome else return not @has_nine_sellers(ad, :same_or_worse, now)
@@ -137,7 +187,11 @@ spec fn Market.is_judged(self, ad: Ad, now: Moment, outcome: Verdict?) -> Bool {
     and @is_gathered(verdict.group)
     and @lists_peers(verdict.group)
     and has_current_prices(verdict.group)
+    and has_fair_amounts(verdict.group, @catalogue)
     and @is_narrowest(ad, verdict.group.scope, now)
+    and (every peer in verdict.group.peers {
+      peer.ad.model == ad.model or not @has_nine_sellers(ad, :country, now)
+    })
     and every peer in verdict.group.peers { not @has_nine_better(ad, peer.ad.condition, now) }
 }
 
