@@ -1,7 +1,7 @@
 #!/usr/bin/env python3
 """Runs the built broker over real sockets, with the largest inputs and many buyers.
 
-PROGRAM is the broker's path and PORT is a free port. ADS and BUYERS raise the load.
+PROGRAM is the broker's path and PORT is a free port. ADS, BUYERS and DEALER_ADS raise the load.
 """
 import json
 import os
@@ -18,9 +18,19 @@ from contextlib import contextmanager
 PORT = int(os.environ["PORT"])
 ADS = int(os.environ.get("ADS", 3_000))
 BUYERS = int(os.environ.get("BUYERS", 200))
+DEALER_ADS = int(os.environ.get("DEALER_ADS", 5))  # For each model. The quota is 200.
 FEW_FILES = 200
 LITTLE_MEMORY = "64M"
 TOKEN = os.urandom(16).hex()
+KIND = "k" * 64
+WORTHS = {f"{i:064}": 1_000_000 - i for i in range(50)}
+
+
+def counts_as(peer, ad):
+    """Fails for two models that aren't both in the kind."""
+    if peer["model"] == ad["model"]:
+        return None
+    return max(1, min(peer["price"] * WORTHS[ad["model"]] // WORTHS[peer["model"]], 10**12))
 
 
 class Client:
@@ -45,10 +55,12 @@ class Client:
         ad, peers = match["ad"], [peer["ad"] for peer in match["group"]]
         assert len(peers) >= 9
         assert len({each["seller"] for each in peers + [ad]}) == len(peers) + 1 == match["out_of"]
-        assert all(peer["id"] != ad["id"] and peer["model"] == ad["model"] for peer in peers)
-        assert match["rank"] == 1 + sum(peer["price"] <= ad["price"] for peer in peers)
+        assert all(peer["id"] != ad["id"] for peer in peers)
+        assert all(peer.get("counts_as") == counts_as(peer["ad"], ad) for peer in match["group"])
+        asked = [(peer["condition"], counts_as(peer, ad) or peer["price"]) for peer in peers]
+        assert match["rank"] == 1 + sum(amount <= ad["price"] for _, amount in asked)
         medians = [match["median"]] + [
-            statistics.median_high(peer["price"] for peer in peers if peer["condition"] == condition)
+            statistics.median_high(amount for each, amount in asked if each == condition)
             for condition in {peer["condition"] for peer in peers}
         ]
         assert match["caution"] == (2 * ad["price"] < max(medians))
@@ -107,6 +119,40 @@ def dealers_at_their_quota_count_once():
     assert site.ask("AD cheap bola honda new lagos 400") == "OK rank 1 of 10 same_or_worse"
 
 
+def fill_kind():
+    replies = feed().ask_all([f"KIND {KIND} {model} {worth}" for model, worth in WORTHS.items()])
+    assert set(replies) == {"OK"}
+
+
+def longest_match_reaches_every_buyer_of_a_kind():
+    site, city = feed(), "c" * 64
+    fill_kind()
+    *others, last = WORTHS
+    site.ask_all([f"AD k{model[1:]} {model} {model} tokunbo {city} {10**12}" for model in others])
+    buyers = [Client() for _ in range(BUYERS)]
+    assert all(buyer.ask(f"SUBKIND {KIND} new {city} 5") == "OK 1 49" for buyer in buyers)
+
+    reply = site.ask(f"AD {'k' * 64} {'s' * 64} {last} new {city} {9 * 10**11}")
+    assert reply == "OK rank 1 of 30 same_or_worse", reply
+    assert all(buyer.next_match()["number"] == 50 for buyer in buyers)
+
+
+def dealers_in_every_model_of_a_kind_count_once():
+    site = feed()
+    assert set(site.ask_all([f"UNKIND {model}" for model in WORTHS])) == {"OK"}
+    *others, last = WORTHS
+    post_together([
+        f"AD d{s}-{m}-{i} d{s} {model} used kano 500"
+        for m, model in enumerate(others) for i in range(DEALER_ADS) for s in range(28)
+    ])
+    timed(fill_kind)
+
+    def step_over_all_their_ads():
+        assert site.ask(f"AD rare bola {last} used lagos 400") == "OK rank 1 of 29 kind"
+
+    timed(step_over_all_their_ads)
+
+
 def busy_day():
     rng = random.Random(1)
     post_together([
@@ -152,12 +198,14 @@ def full_broker_turns_away_only_newcomers():
     assert reply.startswith("OK 1 "), reply
 
 
-def stalled_buyers_in_every_slot_fit_in_memory():
-    model, city = "m" * 64, "c" * 64
-    site = feed()
-    site.ask_all([f"AD {i:064} {i:064} {model} tokunbo {city} {10**12 - i}" for i in range(400)])
+def stalled_buyers_in_every_slot_fit_in_memory(subscribe, models):
+    site, city = feed(), "c" * 64
+    site.ask_all([
+        f"AD {i:064} {i:064} {models[i % len(models)]} tokunbo {city} {10**12 - i * 10**8}"
+        for i in range(400)
+    ])
 
-    buyers, quiet = [], f"SUB {model} * {'q' * 64} 50"
+    buyers, quiet = [], f"{subscribe} * {'q' * 64} 50"
     while (newcomer := Client()).ask(quiet).startswith("OK "):
         assert newcomer.ask_all([quiet] * 48)[-1] == "OK 49 400"
         buyers.append(newcomer)
@@ -167,7 +215,7 @@ def stalled_buyers_in_every_slot_fit_in_memory():
     hangups = select.poll()
     for buyer in buyers:
         buyer.socket.setsockopt(socket.SOL_SOCKET, socket.SO_RCVBUF, 4096)
-        buyer.socket.sendall((f"SUB {model} * * 50 0\n" + "UNSUB 99\n" * 1_000).encode())
+        buyer.socket.sendall((f"{subscribe} * * 50 0\n" + "UNSUB 99\n" * 1_000).encode())
         hangups.register(buyer.socket, select.POLLHUP)
 
     for i in range(40):
@@ -175,9 +223,9 @@ def stalled_buyers_in_every_slot_fit_in_memory():
         assert hangups.poll(100) == []
 
 
-def timed(step):
+def timed(step, *arguments):
     started = time.monotonic()
-    result = step()
+    result = step(*arguments)
     print(f"{step.__name__}: {time.monotonic() - started:.2f} s", flush=True)
     return result
 
@@ -185,6 +233,8 @@ def timed(step):
 with broker():
     timed(longest_match_reaches_every_buyer)
     timed(dealers_at_their_quota_count_once)
+    timed(longest_match_reaches_every_buyer_of_a_kind)
+    timed(dealers_in_every_model_of_a_kind_count_once)
     timed(busy_day)
     before_kill = timed(catch_up)
     assert len(before_kill) > 50
@@ -198,4 +248,8 @@ with broker(max_files=FEW_FILES):
     timed(full_broker_turns_away_only_newcomers)
 
 with broker(memory=LITTLE_MEMORY, data="small"):
-    timed(stalled_buyers_in_every_slot_fit_in_memory)
+    timed(stalled_buyers_in_every_slot_fit_in_memory, f"SUB {'m' * 64}", ["m" * 64])
+
+with broker(memory=LITTLE_MEMORY, data="small-kind"):
+    fill_kind()
+    timed(stalled_buyers_in_every_slot_fit_in_memory, f"SUBKIND {KIND}", list(WORTHS))
