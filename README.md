@@ -1,5 +1,5 @@
 # Cheap for What It Is
-A classified ads broker. The site feeds it ads over TCP, and buyers subscribe to bargains such as "the cheapest fifth of Firman SPG3000 generators". Each new ad is ranked among the recent prices of its peers, so what counts as cheap moves with the market.
+A classified ads broker. The site feeds it ads over TCP, and buyers subscribe to bargains such as "the cheapest fifth of Firman SPG3000 generators", or of small generators of any make. Each new ad is ranked among the recent prices of its peers, so what counts as cheap moves with the market.
 
 ## Running it
 Build it with `stet build`, and start it with a token for the site's feed:
@@ -23,12 +23,31 @@ The buyer gets `OK 1 0`, and then this, all on one line:
       "posted":"…","rank":1,"out_of":10,"median":250000,"caution":false,"scope":"country",
       "group":[{"ad":{"id":"a9",…},"posted":"…"},…]}
 
-There's no TLS, so keep the feed on a private network or behind a TLS proxy. Recent ads are held in memory and saved in the data folder. In one run, 200,000 ads posted within a minute took 480 MB. Connections may take half of the memory limit (`STET_MEMORY`), so keep the ads within the other half.
+### Kinds
+Most models have too few sellers to judge a price by. So the site can put models that are alike in a **kind**, and give each a **worth**, such as its list price in thousands. To carry on, with a new buyer:
+
+    exec 5<>/dev/tcp/127.0.0.1/7000
+    echo 'SUBKIND small * * 20 0' >&5
+    echo 'KIND small firman-spg3000 300' >&4
+    echo 'KIND small honda-eg3000 600' >&4
+    echo 'AD h1 chidi honda-eg3000 used lagos 400000' >&4
+    head -n 2 <&5
+
+Nobody else sells that Honda, so it's ranked among the ten Firmans, each at double its price. It's a bargain, though it costs more than any of them:
+
+    MATCH {"subscription":1,"number":1,"ad":{"id":"h1",…,"price":400000},
+      "posted":"…","rank":2,"out_of":11,"median":500000,"caution":false,"scope":"kind",
+      "group":[{"ad":{"id":"a10",…,"price":185000},"posted":"…","counts_as":370000},…]}
+
+### In production
+There's no TLS, so keep the feed on a private network or behind a TLS proxy. Recent ads are held in memory and saved in the data folder. In one run, 200,000 ads posted within a minute took 490 MB, or 540 MB with every model in a kind. Connections may take half of the memory limit (`STET_MEMORY`), so keep the ads within the other half.
+
+An ad whose group widens to its kind steps over each seller's older ads in all of the kind's models, and other writes wait for it. At worst, with 28 dealers at their quota in each of 49 other models, that took a quarter of a second.
 
 An older broker's data folder opens as it is, but that broker may then refuse it. So copy the folder first if you might go back.
 
 ## How an ad is judged
-Its **group** is one ad from each of up to 29 other sellers of the same model, from the last 14 days. It's filled from the first **scope** below, newest first. While it has fewer than 9 sellers, the next scope adds to it. If it still has, the ad is unranked and nobody is sent it.
+Its **group** is one ad from each of up to 29 other sellers, from the last 14 days. It's filled from the first **scope** below. While it has fewer than 9 sellers, the next scope adds to it. Each adds its latest arrivals first, whatever their model. If it still has, the ad is unranked and nobody is sent it.
 
 | Scope | Condition | Place |
 |-|-|-|
@@ -36,6 +55,8 @@ Its **group** is one ad from each of up to 29 other sellers of the same model, f
 | `country` | the same | anywhere |
 | `same_or_worse` | one worse: tokunbo for a new item, and used for a tokunbo one | anywhere |
 | `same_or_worse` again | two worse: used for a new item | anywhere |
+
+A model that's in no kind is only compared with itself. A peer of another model **counts as** its price, times the worth of the judged ad's model, divided by the worth of its own. That's rounded down, and held within 1 to 1,000,000,000,000. The rank, the median and the caution all take that amount for its price.
 
 Its **rank** is 1 plus the number in the group who ask the same or less, **out of** the group and itself. It's in the cheapest 20% if `rank / out_of` is at most 20%. It carries a **caution** if it's under half of the group's **median** price, or of the median among the group's peers in any one condition, however few. Of two middle prices, the median is the higher.
 
@@ -54,22 +75,27 @@ A request is a line of words, and gets one line back, in order. Matches come bet
 | Request | Reply |
 |-|-|
 | `SUB model condition city percent [after]` | `OK subscription number`, and then a `MATCH` for each bargain after that number |
+| `SUBKIND kind condition city percent [after]` | The same, by the kind's numbers. The kind needn't exist yet |
 | `UNSUB subscription` | `OK` |
-| `FEED token` | `OK`, and the connection may then send the next two |
+| `FEED token` | `OK`, and the connection may then send the next four |
 | `AD id seller model condition city price` | `OK rank 2 of 10 city`, which may end in `caution`, or `OK unranked`, or `OK repeat` |
 | `REMOVE id` | `OK`, whether or not there was such an ad |
+| `KIND kind model worth` | `OK`. It replaces any kind and worth that the model had |
+| `UNKIND model` | `OK`, whether or not it was in a kind |
 
-- Ids and names are 1 to 64 ASCII letters, digits, `-`, `_` or `.`, as in `port-harcourt`. Models, conditions and cities ignore case, and the ids of ads and sellers don't.
+- Ids and names are 1 to 64 ASCII letters, digits, `-`, `_` or `.`, as in `port-harcourt`. Models, kinds, conditions and cities ignore case, and the ids of ads and sellers don't.
 - From best to worst, a condition is `new`, `tokunbo` (used abroad) or `used`. A price is 1 to 1,000,000,000,000 whole naira.
-- In `SUB`, the percent is 5 to 50, and the condition and the city may be `*`. They choose which ads you get, and not what those are compared with.
+- A worth is 1 to 1,000,000. A kind may have 50 models, and may share a model's name. The catalogue never lapses. A change to it applies to each ad that's judged afterwards, even if its peers came before, and kept bargains stay as they were.
+- An ad belongs to the kind, if any, that its model was in when it arrived or was last edited. It takes that kind's next number as well as its model's.
+- In `SUB` and `SUBKIND`, the percent is 5 to 50, and the condition and the city may be `*`. They choose which ads you get, and not what those are compared with.
 - Subscriptions end with their connection. To carry on, pass the last number that the subscription gave you as `after`, or 0 for all that's kept. If a connection is cut partway through a line, ignore that line. A bargain is kept for a day, unless its ad is edited or removed.
-- An `AD` with a known id is an edit, and is judged afresh. If nothing differs it's a repeat, which changes nothing. A write is on disk before its `OK`, so after a lost connection, resend those that got no reply. If several of them are for one id, resend only the last, or buyers may be alerted to the earlier ones again.
+- An `AD` with a known id is an edit, and is judged afresh. If nothing differs it's a repeat, which changes nothing. A write is on disk before its `OK`, so after a lost connection, resend those that got no reply. If several of them are for one id, or one model's kind, resend only the last, or buyers may be alerted to the earlier ones again.
 
 A refusal is `ERR` and a word: `arguments` for the wrong number of them, the name of a bad argument such as `price`, or `quota`. These also close the connection: `unknown` (no such command), `too_long`, `denied` (no valid token), `busy` (try later) and `down` (a write may not have been saved).
 
 ## Settled limits
 - **The numbers are fixed.** A price counts for 14 days, a group has 9 to 29 sellers, and half is the line for a caution.
-- **A kind of generator is one model,** for now. No group or subscription spans two.
+- **The site vouches for the worths.** The broker can't check one, so a wrong one can make false bargains.
 - **The site vouches for its sellers.** The broker can't tell that two ids are one person.
 - **Requests carry no version.** The broker takes a resent older price, or a resent ad that has since been removed, for news, and alerts buyers again. So follow the advice on resending above.
 - **Buyers have no account or rate.** Thousands of them can slow the ads, or take every connection. Limit them at a proxy, and have the feed connect from an address that no buyer shares, or a full broker may lock it out.
@@ -80,21 +106,26 @@ A refusal is `ERR` and a word: `arguments` for the wrong number of them, the nam
 **Posting**
 - An ad is taken, unless it's a repeat or its seller already has 200 other recent ads for that model. A repeat or a refusal changes nothing. An ad that's 14 days old, or dated more than a day ahead, is neither a repeat nor part of that quota.
 - It's ranked if nine eligible sellers have ads, in the narrowest scope that has nine. Its group has every eligible seller in that scope, or else 29 of them, and only ads that are listed at the time, under 14 days old and dated at most a day ahead.
+- It's compared with another model only if the catalogue then has both in one kind, only at the amount that their worths give, and only if its own model has fewer than nine eligible sellers in its condition.
 - A new item is compared with used ones only if there are fewer than nine new and tokunbo sellers together.
-- It's kept as a bargain exactly when it's in the cheapest 50%. An edit or a removal takes away that ad's bargain, and no other ad or bargain.
+- It takes the next number of its model and of the kind that its model is then in, and of no other.
+- It's kept as a bargain, under just those numbers, exactly when it's in the cheapest 50%. An edit or a removal takes away that ad's bargain, and no other ad or bargain.
 - Each step of the job that removes ads dated over a day ahead takes at least one, if there are any, and no other ad.
 - No request or background job leaves a bargain whose ad has changed or gone, gives a number out again, or adds or alters a bargain under a number that's already been given.
 
+**The catalogue.** Putting a model in a kind, or taking it out, changes no other model. It's refused exactly when the model would be the kind's 51st, and then nothing changes.
+
 **Each match,** as its JSON reads back:
 - Its group has at least 9 sellers, each of them once, and neither the ad itself nor its seller.
-- Its group has only the same model, within the stated scope and in no better condition, at prices that were under 14 days old.
+- Its group is within the stated scope's place and condition, and in no better condition, at prices that were under 14 days old. It has no other model if that scope is `city` or `country`.
+- A peer has `counts_as` exactly if it's of another model, and what it asks below is then that amount.
 - The rank and the median are exact for that group. There's a caution exactly when more than double is asked by at least half of the group, or of its peers in any one condition that it has. So a price always has one if it's under half of the stated median, or of any condition's median in the group.
 - Its ad, group, scope, time and number are those of the kept bargain.
 - Most of a bargain's group, and five sellers at least, ask more.
 
 **Subscriptions**
 - A subscription starts just after the number that it's given, or else with the next ad.
-- It yields only kept bargains, under a day old and dated at most a day ahead, of the model, condition, city and percent that it asked for. Their numbers only rise, so it yields none twice.
+- It yields only kept bargains, under a day old and dated at most a day ahead, of the model or kind, condition, city and percent that it asked for. Their numbers only rise, so it yields none twice, however the catalogue changes.
 - It passes over no such bargain. While it's behind, each step moves it on, and once it has caught up, none is left.
 - Each bargain that it yields is written to the connection as one `MATCH`, unless the connection ends first.
 
@@ -112,11 +143,11 @@ A refusal is `ERR` and a word: `arguments` for the wrong number of them, the nam
 Names, ids, prices and percents are checked as a line is parsed. A saved bargain's rank and group are checked when it's read from disk. Its caution is worked out from that group each time it's sent.
 
 ## What's only tested
-- Which 29 sellers a busy market's group has, that it has each one's latest ad, and that a narrower scope's peers stay when it widens. These are compared with a plain model over random histories, as is what buyers get when they read slowly and resume.
+- Which 29 sellers a busy market's group has, that it has each one's latest ad, and that a narrower scope's peers stay when it widens. These are compared with a plain model over random histories, with and without changing kinds, as is what buyers get when they read slowly and resume.
 - That a connection wakes when there's a bargain, labels it with the right subscription, and uses the right time. The tests have racing feeds, buyers who come and go, and one who's cut off for reading nothing.
-- That confirmed ads, edits and removals survive crashes, power failures and disk faults.
-- That an older broker's data opens, and its bargains keep their number, group and rank.
+- That confirmed ads, edits, removals and changes of kind survive crashes, power failures and disk faults.
+- That an older broker's data opens, and its bargains keep their number, group and rank. The order of its ads in a kind's group.
 - That buyers who read nothing fit in memory, with every connection taken.
-- That the jobs run: ads and bargains are freed when they lapse, and not before, and those from a fast clock are gone within the hour, through restarts and disk faults.
+- That the jobs run: ads and bargains are freed when they lapse, and not before, the catalogue isn't, and those from a fast clock are gone within the hour, through restarts and disk faults.
 - That the token isn't logged or saved, and that a near guess is refused like any other.
 - Parsing, the replies' wording, `ERR busy`, timeouts, and that the quotas are enforced.
