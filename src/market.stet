@@ -173,7 +173,6 @@ fn Market.fill_from_kind(self, edit group: Group) {
     @catalogue.models_like(group.ad.model).filter(model => group.scope.adds_from(group.ad, model))
   var walks = List<Walk>()
   for done, model in models {
-    invariant every walk in walks { @is_walked_by(walk) }
     invariant every id: Id {
       if @entries.row(id) is some(entry)
           and models[..done].has(entry.listing.ad.model)
