@@ -1,7 +1,9 @@
 # Notes
 
 ## Open questions
-None. The owner has settled the 14 days, the 9 to 29 sellers, half as the line for a caution, the site vouching for sellers and worths, no versions on requests, no account or rate for buyers, restoring older data, and that a bargain which an older broker judged by future prices is still sent. README.md gives each under "Settled limits".
+**If leaving out token prices leaves fewer than 9 sellers, how far should the group widen?** The ticket doesn't say, and rule 4 forbids ranking among so few. For now a city's group widens to the country, and an ad in any wider scope is unranked. Going on would reach another model or a worse condition though nine closer sellers have ads, against rules 8 and 10. The cost is that eight real sellers and one token price in the whole country leave an ad unranked, where the eight alone would have let it widen. If a seller with a token price shouldn't count toward "too few" in those two rules, every scope can widen as the city does.
+
+The owner has settled the 14 days, the 9 to 29 sellers, half as the line for a caution, the site vouching for sellers and worths, no versions on requests, no account or rate for buyers, restoring older data, and that a bargain which an older broker judged by future prices is still sent. README.md gives each under "Settled limits".
 
 ## Rules that must always hold
 1. An ad is never compared with itself, or with another ad from its own seller, of any model.
@@ -15,6 +17,7 @@ None. The owner has settled the 14 days, the 9 to 29 sellers, half as the line f
 9. No price counts in a new group if it's 14 days old, or dated more than a day ahead.
 10. An ad is compared with another model only within its kind, only at the amount that their worths give, and only if its own model has too few sellers in its condition.
 11. A model's or a kind's numbers never go back, even if the kind is emptied.
+12. No newly judged ad is ranked against a token price, which is an amount under a tenth of its gathered group's median, and no other gathered peer is left out.
 
 ## Other rules
 - An ad is judged once, when it arrives. Later prices, kinds and worths don't make it a bargain or take that back, and an unranked ad isn't judged again when peers turn up.
@@ -23,7 +26,8 @@ None. The owner has settled the 14 days, the 9 to 29 sellers, half as the line f
 - A seller who's already in a group keeps that ad when it widens, even if they have a later one for another model.
 - Ads that a broker without kinds saved count as earlier than all others. Each model's keep their order of arrival, and between models they go by date.
 - An edit or a new id can alert buyers again, even if it's the same item at a higher price.
-- Unranked and cautioned prices count in later groups, or the broker could never learn that a market has crashed. A removed ad doesn't, and its seller's previous ad counts in its place.
+- Unranked, cautioned and token prices are gathered for later groups, or the broker could never learn that a market has crashed. A removed ad isn't, and its seller's previous ad counts in its place.
+- A city's group that widens because of its token prices takes them along, and the line is drawn afresh for the country's group. So such a seller's ad in another city doesn't count instead, and a price that was a token in the city may count in the country.
 - A bargain that an older broker kept has the number, group and rank that it was given, and a caution if today's rule gives it one.
 - A match that's been sent isn't recalled, and a kept bargain's group still shows peers that have since been removed.
 - A group isn't widened to suit a small percent. The cheapest 5% takes a group of at least 19.
