@@ -178,3 +178,36 @@ pub fn Group.offer(edit self, other: Listing, catalogue: Catalogue) {
 
   @peers.push(peer)
 }
+
+// At most half ask less than the median, and over half ask no more, which only one price can meet.
+pub spec fn is_median(price: Int, peers: [Peer]) -> Bool {
+  2 * peers.count(peer => peer.amount() < price) <= peers.size
+    and 2 * peers.count(peer => peer.amount() <= price) > peers.size
+}
+
+// The middle amount, or the higher of the two middle ones.
+pub fn Group.median(self) -> Naira {
+  require not @peers.is_empty()
+  claim is_median(result, @peers)
+
+  prices = @peers.map(peer => peer.amount()).sorted()
+  proof middle_is_median(@peers, prices)
+  prices[prices.size / 2]
+}
+
+// ## Lemmas
+
+proof fn middle_is_median(peers: [Peer], prices: [Naira]) {
+  require peers.size > 0, prices.is_sorted()
+  require is_permutation(prices, peers.map(peer => peer.amount()))
+  claim is_median(prices[prices.size / 2], peers)
+
+  at = prices.size / 2
+  median = prices[at]
+  prove prices[at..].count(price => price < median) == 0
+  prove prices[..at + 1].count(price => price <= median) == at + 1
+  count_join(prices[..at], prices[at..], price => price < median)
+  count_join(prices[..at + 1], prices[at + 1..], price => price <= median)
+  prove peers.count(peer => peer.amount() < median) == prices.count(price => price < median)
+  prove peers.count(peer => peer.amount() <= median) == prices.count(price => price <= median)
+}

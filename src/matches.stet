@@ -29,7 +29,7 @@ spec fn Match.is_honest(self) -> Bool {
     and @rank == 1 + @group.count(peer => peer.amount() <= @ad.price)
     and @out_of == @group.size + 1
     and @caution == verdicts.is_implausible(@ad.price, @group)
-    and verdicts.is_median(@median, @group)
+    and groups.is_median(@median, @group)
     and (@caution or 2 * @ad.price >= @median)
     and (@caution or verdicts.is_plausible_in_each_condition(@ad.price, @group))
     and (every peer in @group { @is_like(peer.ad) and @posted - peer.posted < 336h })

@@ -1,7 +1,7 @@
 // Where an ad's price stands in its group. What a peer "asks" here is the amount that it counts as.
 import server/store
 import ./ads { Ad, Condition, Naira }
-import ./groups { Group, Peer }
+import ./groups { Group, Peer, is_median }
 
 // With fewer, there's no verdict, and so no bargain.
 pub const min_peers = 9
@@ -64,12 +64,6 @@ pub fn judge(take group: Group) -> Verdict? {
 // The number of prices that the rank is among, which are the group's and the ad's own.
 pub fn Verdict.out_of(self) -> Int { @group.peers.size + 1 }
 
-// At most half ask less than the median, and over half ask no more, which only one price can meet.
-pub spec fn is_median(price: Int, peers: [Peer]) -> Bool {
-  2 * peers.count(peer => peer.amount() < price) <= peers.size
-    and 2 * peers.count(peer => peer.amount() <= price) > peers.size
-}
-
 // Whether a price is at least half of the median among the peers in each condition.
 pub spec fn is_plausible_in_each_condition(price: Int, peers: [Peer]) -> Bool {
   every condition: Condition {
@@ -81,17 +75,15 @@ pub spec fn is_plausible_in_each_condition(price: Int, peers: [Peer]) -> Bool {
   }
 }
 
-// The group's middle price, or the higher of its two middle ones.
 pub fn Verdict.median(self) -> Naira {
   claim is_median(result, @group.peers)
 
   // The median that a buyer is shown never makes a price look absurd without a caution.
   claim if 2 * @group.ad.price < result { is_implausible(@group.ad.price, @group.peers) }
 
-  prices = @group.peers.map(peer => peer.amount()).sorted()
-  proof middle_is_median(@group.peers, prices)
-  proof half_ask_more(@group.peers, prices[prices.size / 2], 2 * @group.ad.price)
-  prices[prices.size / 2]
+  median = @group.median()
+  proof half_ask_more(@group.peers, median, 2 * @group.ad.price)
+  median
 }
 
 pub fn Verdict.is_in_cheapest(self, percent: Percent) -> Bool {
@@ -106,21 +98,6 @@ pub fn Verdict.is_in_cheapest(self, percent: Percent) -> Bool {
 }
 
 // ## Lemmas
-
-proof fn middle_is_median(peers: [Peer], prices: [Naira]) {
-  require peers.size > 0, prices.is_sorted()
-  require is_permutation(prices, peers.map(peer => peer.amount()))
-  claim is_median(prices[prices.size / 2], peers)
-
-  at = prices.size / 2
-  median = prices[at]
-  prove prices[at..].count(price => price < median) == 0
-  prove prices[..at + 1].count(price => price <= median) == at + 1
-  count_join(prices[..at], prices[at..], price => price < median)
-  count_join(prices[..at + 1], prices[at + 1..], price => price <= median)
-  prove peers.count(peer => peer.amount() < median) == prices.count(price => price < median)
-  prove peers.count(peer => peer.amount() <= median) == prices.count(price => price <= median)
-}
 
 proof fn half_ask_more(peers: [Peer], median: Int, than: Int) {
   require is_median(median, peers)
