@@ -195,6 +195,15 @@ pub fn Group.median(self) -> Naira {
   prices[prices.size / 2]
 }
 
+// A token price, such as 1,000 for "call for price", is under a tenth of the gathered median. The
+// group's type can't rule them out, since a bargain that an older broker kept may have some.
+pub fn Group.without_token_prices(self) -> Group {
+  require not @peers.is_empty()
+
+  median = @median()
+  Group { ..self, peers: @peers.filter(peer => 10 * peer.amount() >= median) }
+}
+
 // ## Lemmas
 
 proof fn middle_is_median(peers: [Peer], prices: [Naira]) {

@@ -539,6 +539,112 @@ test "whatever fails, an ad that races its model's move is sent once, for just o
   })
 }
 
+// ## Token prices
+
+// The sellers in the range each ask a token price, and are ranked among just ten others.
+fn sellers_ask_token_price(first: Int, last: Int, model: Str, price: Int) {
+  for i in first..=last {
+    expect send("feed", "AD {model}-{i} s{i} {model} used lagos {price}")
+      == "OK rank 1 of 11 city caution"
+  }
+}
+
+// Subscribes to a model, posts a used item in Lagos, and returns the reply and the ad's match.
+fn post_bargain(id: Str, model: Str, price: Int) -> (Text, Match) {
+  expect send("buyer", "SUB {model} * * 20").starts_with("OK 1 ")
+  reply = send("feed", "AD {id} bola {model} used lagos {price}")
+  (reply, receive_one("buyer"))
+}
+
+test "an ad with a token price is judged and sent, but no other is ranked against it" {
+  with_broker(() => {
+    sign_in("feed")
+    expect send("buyer", "SUB a * * 20") == "OK 1 0"
+    sellers_offer(1, 10, "a", "used", 200_000)
+    sellers_ask_token_price(11, 13, "a", 1_000)
+    expect send("feed", "AD t1 bola a used lagos 150000") == "OK rank 1 of 11 city"
+    sent = receive("buyer")
+    expect sent.map(found => found.number) == [11, 12, 13, 14]
+    expect sent.all(found => peer_ids(found) == ad_ids(1, 10, "a") and found.median == 200_000)
+  })
+}
+
+test "exactly a tenth of the median is no token price" {
+  with_broker(() => {
+    sign_in("feed")
+    sellers_offer(1, 10, "b", "used", 200_000)
+    sellers_offer(11, 11, "b", "used", 20_000)
+    sellers_offer(12, 12, "b", "used", 19_999)
+    (reply, found) = post_bargain("t2", "b", 150_000)
+    expect reply == "OK rank 2 of 12 city"
+    expect peer_ids(found) == ad_ids(1, 11, "b")
+  })
+}
+
+test "the median of the peers that are left doesn't leave out any more" {
+  with_broker(() => {
+    sign_in("feed")
+    sellers_offer(1, 6, "c", "used", 200_000)
+    sellers_offer(7, 10, "c", "used", 100_000)
+    sellers_offer(11, 11, "c", "used", 15_000)
+    sellers_offer(12, 13, "c", "used", 1_000)
+    (reply, found) = post_bargain("t3", "c", 90_000)
+    expect reply == "OK rank 2 of 12 city caution"
+    expect peer_ids(found) == ad_ids(1, 11, "c") and found.median == 200_000
+  })
+}
+
+test "a group of 29 isn't topped up in place of its token prices" {
+  with_broker(() => {
+    sign_in("feed")
+    sellers_offer(1, 20, "d", "used", 300_000)
+    sellers_offer(21, 47, "d", "used", 200_000)
+    sellers_offer(48, 49, "d", "used", 1_000)
+    (reply, found) = post_bargain("t4", "d", 150_000)
+    expect reply == "OK rank 1 of 28 city"
+    expect peer_ids(found) == ad_ids(21, 47, "d")
+  })
+}
+
+test "a seller's older ad doesn't count until their token price is removed" {
+  with_broker(() => {
+    sign_in("feed")
+    sellers_offer(1, 10, "e", "used", 200_000)
+    _ = send_all("feed", ["AD c1 chidi e used lagos 100000", "AD c2 chidi e used lagos 1000"])
+    (reply, found) = post_bargain("t5", "e", 150_000)
+    expect reply == "OK rank 1 of 11 city"
+    expect peer_ids(found) == ad_ids(1, 10, "e")
+
+    expect send("feed", "REMOVE c2") == "OK"
+    expect send("feed", "AD t5 bola e used lagos 151000") == "OK rank 2 of 12 city"
+  })
+}
+
+test "a peer of another model has a token price by what it counts as" {
+  with_broker(() => {
+    sign_in("feed")
+    put_in_kind("f", [("f-a", 100), ("f-b", 1_000), ("f-c", 5), ("f-d", 100)])
+    sellers_offer(1, 10, "f-a", "used", 200_000)
+    sellers_offer(11, 11, "f-b", "used", 150_000)
+    sellers_offer(12, 12, "f-c", "used", 10_000)
+    (reply, found) = post_bargain("t6", "f-d", 150_000)
+    expect reply == "OK rank 1 of 12 kind"
+    expect peer_ids(found) == ["f-c-12"] + ad_ids(1, 10, "f-a")
+    expect found.group[0].counts_as == 200_000
+  })
+}
+
+test "when a market crashes, its low prices count once they're the majority" {
+  with_broker(() => {
+    sign_in("feed")
+    sellers_offer(1, 10, "g", "used", 2_000_000)
+    sellers_ask_token_price(11, 21, "g", 100_000)
+    (reply, found) = post_bargain("t7", "g", 90_000)
+    expect reply == "OK rank 1 of 22 city"
+    expect found.median == 100_000
+  })
+}
+
 // ## Older data
 
 // A broker with the layout in saved/0002 wrote this data folder, as a scene began.

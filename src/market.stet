@@ -254,7 +254,11 @@ fn Market.judge(self, ad: Ad, now: Moment) -> Verdict? {
 
     @gather(edit group)
     proof if group.peers.size < 9 { too_few_sellers(self, group) }
-    if group.peers.size >= verdicts.min_peers or not group.widen() { return verdicts.judge(group) }
+    if group.peers.size >= verdicts.min_peers {
+      return verdicts.judge(group.without_token_prices())
+    }
+
+    if not group.widen() { return none }
   }
 }
 

@@ -147,6 +147,13 @@ test "the same price stops being a bargain as the market falls" {
   expect standing(market_of(earlier + sellers(29, 140, :used, "abuja")), ad) == (:country, 30, 30)
 }
 
+test "a token price doesn't make up the nine sellers that a verdict needs" {
+  token = [generator("token", 1)]
+  ad = generator("bola", 150)
+  expect standing(market_of(sellers(8, 200, :used, "lagos") + token), ad) is none
+  expect standing(market_of(sellers(9, 200, :used, "lagos") + token), ad) == (:city, 1, 10)
+}
+
 // ## Posting
 
 test "a repeat doesn't make a price newer, but one that has lapsed is a new ad" {

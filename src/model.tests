@@ -50,7 +50,7 @@ fn sorted_amounts(peers: [Peer]) -> List<Int> {
   peers.map(peer => Int(peer.counts_as else peer.ad.price)).sorted()
 }
 
-// Returns the scope's name and the group, or none if even the widest has too few sellers.
+// Returns the scope's name and the group, or none if it has too few sellers.
 fn Model.group(self, ad: Ad, now: Moment) -> (Text, List<Peer>)? {
   var latest_by_seller = Map<Text, Peer>()
   for (scope, condition) in steps_for(ad.condition) {
@@ -65,7 +65,10 @@ fn Model.group(self, ad: Ad, now: Moment) -> (Text, List<Peer>)? {
     }
 
     if latest_by_seller.size >= 9 {
-      return (scope, copy latest_by_seller.values().first_items(29))
+      gathered = copy latest_by_seller.values().first_items(29)
+      median = sorted_amounts(gathered)[gathered.size / 2]
+      left = gathered.filter(peer => (peer.counts_as else peer.ad.price) >= median.ceil_div(10))
+      return if left.size >= 9 { (scope, left) } else { none }
     }
   }
 
