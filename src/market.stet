@@ -255,7 +255,11 @@ fn Market.judge(self, ad: Ad, now: Moment) -> Verdict? {
     @gather(edit group)
     proof if group.peers.size < 9 { too_few_sellers(self, group) }
     if group.peers.size >= verdicts.min_peers {
-      return verdicts.judge(group.without_token_prices())
+      verdict = verdicts.judge(group.without_token_prices())
+
+      // Token prices may leave too few. A city can then draw on the country, but with nine sellers
+      // gathered, no group may go on to another model or a worse condition.
+      if verdict is not none or group.scope is not :city { return verdict }
     }
 
     if not group.widen() { return none }

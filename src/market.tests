@@ -154,6 +154,37 @@ test "a token price doesn't make up the nine sellers that a verdict needs" {
   expect standing(market_of(sellers(9, 200, :used, "lagos") + token), ad) == (:city, 1, 10)
 }
 
+test "a city that token prices leave with too few widens, and their sellers stay out" {
+  elsewhere = [generator("far", 200, city: "kano"), Ad { ..generator("token", 200), id: "older" }]
+  later = Ad { ..generator("token", 200, city: "kano"), id: "later" }
+  market = market_of(elsewhere + sellers(8, 200, :used, "lagos") + [generator("token", 1), later])
+  verdict = market.judge(generator("bola", 150), monday) else panic("it's ranked")
+  expect (verdict.group.scope, verdict.rank, verdict.out_of()) == (:country, 1, 10)
+  expect verdict.group.peers.all(peer => peer.ad.seller != "token")
+}
+
+test "the country's group draws its own line, whether that's higher or lower than the city's" {
+  city = sellers(5, 2_000, :used, "lagos") + List.filled_by(4, i => generator("low{i}", 100))
+  for (price, out_of) in [(100, 30), (30_000, 21)] {
+    market = market_of(city + sellers(20, price, :used, "kano"))
+    expect standing(market, generator("bola", 90)) == (:country, 1, out_of)
+  }
+}
+
+test "token prices don't bring in another model or a worse condition" {
+  wider = each(
+    sellers(20, 200, :new, "kano").map(ad => Ad { ..ad, model: "honda" }),
+    sellers(20, 200, :tokunbo, "kano"),
+    sellers(20, 200, :used, "kano"),
+  )
+  var market = market_of(wider + sellers(8, 200, :new, "lagos") + [generator("token", 1, :new)])
+  market.catalogue = small_kind([("firman", 1), ("honda", 1)])
+  expect standing(market, generator("bola", 150, :new)) is none
+
+  market.remove("token")
+  expect standing(market, generator("bola", 150, :new)) is not none
+}
+
 // ## Posting
 
 test "a repeat doesn't make a price newer, but one that has lapsed is a new ad" {

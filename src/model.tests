@@ -15,6 +15,7 @@ type Model {
   ranked: List<Ranked> = [],   // Every listed ad that was ranked, however dear, under each topic.
   arrivals: List<Topic> = [],  // The topics of each ad that has ever been taken.
   catalogue: Map<Text, Membership> = Map(),
+  token_outcomes: Set<Text> = Set(),  // Words for what has come of leaving out token prices.
 }
 
 fn Model.last_number(self, topic: Topic) -> Int { @arrivals.count(other => other == topic) }
@@ -51,7 +52,7 @@ fn sorted_amounts(peers: [Peer]) -> List<Int> {
 }
 
 // Returns the scope's name and the group, or none if it has too few sellers.
-fn Model.group(self, ad: Ad, now: Moment) -> (Text, List<Peer>)? {
+fn Model.group(edit self, ad: Ad, now: Moment) -> (Text, List<Peer>)? {
   var latest_by_seller = Map<Text, Peer>()
   for (scope, condition) in steps_for(ad.condition) {
     for listing in @oldest_first.reversed() {
@@ -68,7 +69,12 @@ fn Model.group(self, ad: Ad, now: Moment) -> (Text, List<Peer>)? {
       gathered = copy latest_by_seller.values().first_items(29)
       median = sorted_amounts(gathered)[gathered.size / 2]
       left = gathered.filter(peer => (peer.counts_as else peer.ad.price) >= median.ceil_div(10))
-      return if left.size >= 9 { (scope, left) } else { none }
+      if left.size < gathered.size {
+        @token_outcomes.add("{scope}, {if left.size >= 9 { "enough" } else { "too few" }} left")
+      }
+
+      if left.size >= 9 { return (scope, left) }
+      if scope != "city" { return none }
     }
   }
 
@@ -242,7 +248,7 @@ fn change_catalogue(edit rng: random.Rng, edit market: Market, edit model: Model
   }
 }
 
-fn run_history(seed: u64, steps: Size, has_kinds: Bool) -> Set<Text> {
+fn run_history(seed: u64, steps: Size, has_kinds: Bool, has_tokens: Bool = false) -> Set<Text> {
   var rng = random.new(seed), market = Market(), model = Model {}, now = monday
   var buyers = List.filled_by(6, _ => subscribe(market, model, random_wish(edit rng, model), none))
   var outcomes = Set<Text>()
@@ -274,6 +280,9 @@ fn run_history(seed: u64, steps: Size, has_kinds: Bool) -> Set<Text> {
       Ad { ..random_ad(edit rng), condition: Condition.all[2 - skewed(edit rng)] }
     }
 
+    // Prices are otherwise 10 to 120, so these fall on both sides of a tenth of the median.
+    if has_tokens and rng.below(4) == 0 { ad.price = 1 + rng.below(8) }
+
     // Aim some edits and removals at the newest ads, which buyers may not have been sent yet.
     if rng.below(10) == 0 and rng.choice(model.oldest_first.last_items(5)) is some(newest) {
       ad.id = newest.ad.id
@@ -290,7 +299,7 @@ fn run_history(seed: u64, steps: Size, has_kinds: Bool) -> Set<Text> {
     outcomes.extend(buyers[turn].take_turn(edit rng, market, model, now))
   }
 
-  outcomes
+  if has_tokens { model.token_outcomes } else { outcomes }
 }
 
 test "the market and its buyers agree with plain lists, in histories that reach every outcome" {
@@ -323,5 +332,17 @@ test "they also agree while models join, leave and change kinds" {
     "unranked",
   ] {
     expect outcomes.has(outcome)
+  }
+}
+
+test "they also agree when a quarter of the ads ask next to nothing" {
+  set_time_limit(120s)
+  var outcomes = Set<Text>()
+  for seed in 0..10 {
+    outcomes.add_all(run_history(u64(seed), 1_500, has_kinds: seed % 2 == 0, has_tokens: true))
+  }
+
+  for scope in ["city", "country", "kind", "same_or_worse"] {
+    expect outcomes.has("{scope}, enough left") and outcomes.has("{scope}, too few left")
   }
 }
