@@ -717,6 +717,25 @@ test "ads from before kinds go by arrival within a model, by date between models
   })
 }
 
+// A broker that still ranked against token prices wrote this data folder, and gave this reply.
+// For h, ten sellers ask 200,000 and one asks 1,000. Then t8, at 150,000, got "OK rank 2 of 12
+// city".
+const data_before_tokens = embed "../test/data_before_tokens/"
+const matches_before_tokens: [u8] = embed "../test/matches_before_tokens.txt"
+
+test "a kept bargain keeps the token price in its group, until its ad is edited" {
+  with_data(data_before_tokens, () => {
+    text = send("buyer", "SUB h * * 20 0")
+    expect "{text}\n" == matches_before_tokens.utf8_lossy()
+    [_, t8] = parse_matches(text.lines()[1..]) else panic("expected two matches")
+    expect (t8.rank, t8.out_of, t8.group[0].ad.price) == (2, 12, 1_000)
+
+    sign_in("feed")
+    expect send("feed", "AD t8 bola h used lagos 149000") == "OK rank 1 of 11 city"
+    expect peer_ids(receive_one("buyer")) == ad_ids(1, 10, "h")
+  })
+}
+
 // ## Lapsing
 
 // Only a row that's really gone stays gone when the clock is put back.

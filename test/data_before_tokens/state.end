@@ -1,0 +1,2 @@
+
+1231045209 5309 16 2 2531
