@@ -112,6 +112,16 @@ def longest_match_reaches_every_buyer():
     assert all(buyer.next_match()["number"] == 30 for buyer in buyers)
 
 
+def token_prices_are_left_out_beside_the_highest_price():
+    site, buyer = feed(), Client()
+    prices = [10**12] * 15 + [10**11] + [10**11 - 1] * 13
+    site.ask_all([f"AD t{i} t{i} tiger used kano {price}" for i, price in enumerate(prices)])
+    assert buyer.ask("SUB tiger * * 20") == "OK 1 29"
+
+    assert site.ask(f"AD real bola tiger used kano {10**12 - 1}") == "OK rank 2 of 17 city"
+    assert [peer["ad"]["price"] for peer in buyer.next_match()["group"]] == prices[15::-1]
+
+
 def dealers_at_their_quota_count_once():
     post_together([f"AD d{s}-{i} d{s} honda used kano 500" for s in range(9) for i in range(200)])
     site = feed()
@@ -232,6 +242,7 @@ def timed(step, *arguments):
 
 with broker():
     timed(longest_match_reaches_every_buyer)
+    timed(token_prices_are_left_out_beside_the_highest_price)
     timed(dealers_at_their_quota_count_once)
     timed(longest_match_reaches_every_buyer_of_a_kind)
     timed(dealers_in_every_model_of_a_kind_count_once)
