@@ -195,12 +195,32 @@ pub fn Group.median(self) -> Naira {
   prices[prices.size / 2]
 }
 
+// Whether this is a gathered group with just its token prices left out, and the rest in order.
+pub spec fn Group.is_left_of(self, gathered: Group) -> Bool {
+  @ad == gathered.ad and @scope == gathered.scope and @now == gathered.now and any median: Int {
+    is_median(median, gathered.peers)
+      and @peers == gathered.peers.filter(peer => not is_token_price(peer.amount(), median))
+  }
+}
+
+spec fn is_token_price(amount: Int, median: Int) -> Bool { 10 * amount < median }
+
 // A token price, such as 1,000 for "call for price", is under a tenth of the gathered median. The
 // group's type can't rule them out, since a bargain that an older broker kept may have some.
 pub fn Group.without_token_prices(self) -> Group {
   require not @peers.is_empty()
+  claim result.is_left_of(self)
+
+  // At least half stay, so a few huge prices can't make tokens of all the real ones.
+  claim 2 * result.peers.size >= @peers.size
+
+  // An ordinary market, where nobody asks over ten times another's amount, loses no one.
+  claim if @peers.all(low => @peers.all(high => high.amount() <= 10 * low.amount())) {
+    result.peers == @peers
+  }
 
   median = @median()
+  proof half_are_left(@peers, median)
   Group { ..self, peers: @peers.filter(peer => 10 * peer.amount() >= median) }
 }
 
@@ -219,4 +239,11 @@ proof fn middle_is_median(peers: [Peer], prices: [Naira]) {
   count_join(prices[..at + 1], prices[at + 1..], price => price <= median)
   prove peers.count(peer => peer.amount() < median) == prices.count(price => price < median)
   prove peers.count(peer => peer.amount() <= median) == prices.count(price => price <= median)
+}
+
+proof fn half_are_left(peers: [Peer], median: Naira) {
+  require is_median(median, peers)
+  claim 2 * peers.filter(peer => 10 * peer.amount() >= median).size >= peers.size
+
+  counts_overlap(peers, peer => peer.amount() >= median, peer => 10 * peer.amount() < median)
 }

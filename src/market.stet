@@ -255,7 +255,11 @@ fn Market.judge(self, ad: Ad, now: Moment) -> Verdict? {
     @gather(edit group)
     proof if group.peers.size < 9 { too_few_sellers(self, group) }
     if group.peers.size >= verdicts.min_peers {
-      verdict = verdicts.judge(group.without_token_prices())
+      left = group.without_token_prices()
+      proof no_needless_condition(self, group)
+      prove @is_group_for(ad, now, group)
+      prove if left.peers.size < 9 { leaves_too_few(group) }
+      verdict = verdicts.judge(left)
 
       // Token prices may leave too few. A city can then draw on the country, but with nine sellers
       // gathered, no group may go on to another model or a worse condition.

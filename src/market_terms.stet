@@ -179,20 +179,41 @@ spec fn has_fair_amounts(group: Group, catalogue: Catalogue) -> Bool {
   every peer in group.peers { peer.counts_fairly(group.ad, catalogue) }
 }
 
-// An ad is ranked if any scope has nine sellers, and no scope is wider than it has to be.
+// An ad is ranked among what's left of its gathered group. It's unranked only if no scope has nine
+// sellers, or if token prices leave too few in a scope that's wider than its city.
 spec fn Market.is_judged(self, ad: Ad, now: Moment, outcome: Verdict?) -> Bool {
-  verdict = outcome else return not @has_nine_sellers(ad, :same_or_worse, now)
-  verdict.group.ad == ad
-    and verdict.group.now == now
-    and @is_gathered(verdict.group)
-    and @lists_peers(verdict.group)
-    and has_current_prices(verdict.group)
-    and has_fair_amounts(verdict.group, @catalogue)
-    and @is_narrowest(ad, verdict.group.scope, now)
-    and (every peer in verdict.group.peers {
+  verdict = outcome
+    else return not @has_nine_sellers(ad, :same_or_worse, now) or any gathered: Group {
+      @is_group_for(ad, now, gathered)
+        and @is_narrowest(ad, gathered.scope, now)
+        and gathered.scope is not :city
+        and leaves_too_few(gathered)
+    }
+
+  any gathered: Group {
+    @is_group_for(ad, now, gathered)
+      and @is_narrowest(ad, gathered.scope, now)
+      and verdict.group.is_left_of(gathered)
+  }
+}
+
+// Whether this may be an ad's group as it's gathered, with any token prices still in it.
+spec fn Market.is_group_for(self, ad: Ad, now: Moment, group: Group) -> Bool {
+  group.ad == ad
+    and group.now == now
+    and group.peers.size >= 9
+    and @is_gathered(group)
+    and @lists_peers(group)
+    and has_current_prices(group)
+    and has_fair_amounts(group, @catalogue)
+    and (every peer in group.peers {
       peer.ad.model == ad.model or not @has_nine_sellers(ad, :country, now)
     })
-    and every peer in verdict.group.peers { not @has_nine_better(ad, peer.ad.condition, now) }
+    and every peer in group.peers { not @has_nine_better(ad, peer.ad.condition, now) }
+}
+
+spec fn leaves_too_few(gathered: Group) -> Bool {
+  any left: Group { left.is_left_of(gathered) and left.peers.size < 9 }
 }
 
 // Whether there are nine sellers to compare an ad with, without going down to this condition.
@@ -203,13 +224,16 @@ spec fn Market.has_nine_better(self, ad: Ad, than: Condition, now: Moment) -> Bo
   }
 }
 
+// Each narrower scope has too few sellers, except that token prices may have thinned the city.
 spec fn Market.is_narrowest(self, ad: Ad, scope: Scope, now: Moment) -> Bool {
   leaves_city = not @has_nine_sellers(ad, :city, now)
   leaves_model = leaves_city and not @has_nine_sellers(ad, :country, now)
   leaves_condition = leaves_model and not @has_nine_sellers(ad, :kind, now)
   match scope {
     :city => true
-    :country => leaves_city
+    :country => leaves_city or any city: Group {
+      city.scope is :city and @is_group_for(ad, now, city) and leaves_too_few(city)
+    }
     :kind => leaves_model
     :down_to_tokunbo => leaves_condition
     :same_or_worse => leaves_condition and not @has_nine_sellers(ad, :down_to_tokunbo, now)
@@ -226,6 +250,13 @@ proof fn too_few_sellers(market: Market, group: Group) {
     if market.are_nine_sellers(rivals, group.ad, group.scope, group.now) {
       pigeonhole(rivals, rival => rival.ad.seller, group.peers.map(peer => peer.ad.seller))
     }
+  }
+}
+
+proof fn no_needless_condition(market: Market, group: Group) {
+  require market.is_narrowest(group.ad, group.scope, group.now)
+  claim every peer in group.peers {
+    not market.has_nine_better(group.ad, peer.ad.condition, group.now)
   }
 }
 
