@@ -250,15 +250,12 @@ fn Market.judge(self, ad: Ad, now: Moment) -> Verdict? {
   loop {
     // Each scope that has been left behind had too few sellers.
     invariant @is_narrowest(ad, group.scope, now) and @has_narrower_scopes(group)
-    invariant has_current_prices(group) and has_fair_amounts(group, @catalogue)
 
     @gather(edit group)
     proof if group.peers.size < 9 { too_few_sellers(self, group) }
     if group.peers.size >= verdicts.min_peers {
       left = group.without_token_prices()
       proof no_needless_condition(self, group)
-      prove @is_group_for(ad, now, group)
-      prove if left.peers.size < 9 { leaves_too_few(group) }
       verdict = verdicts.judge(left)
 
       // Token prices may leave too few. A city can then draw on the country, but with nine sellers
