@@ -54,3 +54,24 @@ test "a caution is for a price under half of the median" (more: List<Naira>) {
   if median > 2 { expect verdict_of((median - 1) / 2, others).needs_caution() }
   expect not verdict_of((median + 1) / 2, others).needs_caution()
 }
+
+test "leaving out token prices never takes a caution away, or worsens a rank" (
+  price: Naira,
+  more: List<(Naira, Condition)>,
+) {
+  var group = Group(generator("bola", price, :new), monday)
+  while group.widen() {}
+  for i, (other, condition) in more + nine.map(it => (it, Condition.used)) {
+    group.offer(on_monday(generator("s{i}", other, condition)), Catalogue())
+  }
+
+  with_tokens = judge(group) else panic("nine peers are enough")
+  without = judge(group.without_token_prices()) else return
+  if with_tokens.needs_caution() { expect without.needs_caution() }
+  expect without.rank <= with_tokens.rank
+
+  // A token price's own share may worsen, as from 1 of 11 to 1 of 10.
+  if 10 * price >= with_tokens.median() {
+    expect without.rank * with_tokens.out_of() <= with_tokens.rank * without.out_of()
+  }
+}
