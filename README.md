@@ -47,20 +47,31 @@ An ad whose group widens to its kind steps over each seller's older ads in all o
 An older broker's data folder opens as it is, but that broker may then refuse it. So copy the folder first if you might go back.
 
 ## How an ad is judged
-Its **group** is one ad from each of up to 29 other sellers, from the last 14 days. It's filled from the first **scope** below. While it has fewer than 9 sellers, the next scope adds to it. Each adds its latest arrivals first, whatever their model. If it still has, the ad is unranked and nobody is sent it.
+Its **group** is one ad from each of up to 29 other sellers, from the last 14 days. It's **gathered** from the first **scope** below. While it has fewer than 9 sellers, the next scope adds to it. Each adds its latest arrivals first, whatever their model. If it still has too few after the last, the ad is unranked and nobody is sent it.
 
-| Scope | Condition | Place |
-|-|-|-|
-| `city` | the same | the same city |
-| `country` | the same | anywhere |
-| `same_or_worse` | one worse: tokunbo for a new item, and used for a tokunbo one | anywhere |
-| `same_or_worse` again | two worse: used for a new item | anywhere |
+| Scope | Model | Condition | Place |
+|-|-|-|-|
+| `city` | the same | the same | the same city |
+| `country` | the same | the same | anywhere |
+| `kind` | the others of its kind | the same | anywhere |
+| `same_or_worse` | the same, and the others of its kind | one worse: tokunbo for a new item, and used for a tokunbo one | anywhere |
+| `same_or_worse` again | the same, and the others of its kind | two worse: used for a new item | anywhere |
 
 A model that's in no kind is only compared with itself. A peer of another model **counts as** its price, times the worth of the judged ad's model, divided by the worth of its own. That's rounded down, and held within 1 to 1,000,000,000,000. The rank, the median and the caution all take that amount for its price.
+
+Peers with a token price are then left out, as described below, and "the group" means those that are left.
 
 Its **rank** is 1 plus the number in the group who ask the same or less, **out of** the group and itself. It's in the cheapest 20% if `rank / out_of` is at most 20%. It carries a **caution** if it's under half of the group's **median** price, or of the median among the group's peers in any one condition, however few. Of two middle prices, the median is the higher.
 
 Only the group's prices can raise a caution. So if nine sellers ask little for a new item, a tenth like them has no caution, whatever tokunbo ones cost.
+
+### Token prices
+Some sellers type 1,000 naira to mean "call for price". So each peer with a **token price** is left out of a gathered group. That's an amount under a tenth of the gathered group's median, and exactly a tenth stays. A peer of another model goes by what it counts as. The match shows only the peers that are left, and the rank, `out_of`, the median and the caution all go by those.
+- The line is drawn once for a gathered group. The new median doesn't leave out any more.
+- The seller's older ad doesn't count in the token price's place, and a group of 29 isn't topped up again.
+- If fewer than 9 are left in the `city` scope, the gathered group widens to the `country`, and the line is drawn for that group. If fewer than 9 are left in any other scope, the ad is unranked. NOTES.md has an open question about that.
+- An ad with a token price is itself taken, numbered, judged and sent like any other. It's still gathered for later groups, so if the market really crashes, the low prices count once they're the majority.
+- A bargain that an older broker kept still has any token prices in its group.
 
 ### If the clock is wrong
 An ad or a kept bargain that's dated more than 24 hours ahead of the broker's clock has lapsed, just as an old one has. Such an ad is in no new group, takes no quota, and is a new ad if it's sent again. Such a bargain isn't sent.
@@ -105,7 +116,9 @@ A refusal is `ERR` and a word: `arguments` for the wrong number of them, the nam
 ## What's proved
 **Posting**
 - An ad is taken, unless it's a repeat or its seller already has 200 other recent ads for that model. A repeat or a refusal changes nothing. An ad that's 14 days old, or dated more than a day ahead, is neither a repeat nor part of that quota.
-- It's ranked if nine eligible sellers have ads, in the narrowest scope that has nine. Its group has every eligible seller in that scope, or else 29 of them, and only ads that are listed at the time, under 14 days old and dated at most a day ahead.
+- Its group is gathered in the narrowest scope that has nine eligible sellers, or in the country if token prices leave the city with fewer. That has every eligible seller in the scope, or else 29 of them, and only ads that are listed at the time, under 14 days old and dated at most a day ahead.
+- It's ranked among exactly the gathered peers whose amount is at least a tenth of their median. That's at least half of them, and all of them if none asks over ten times another's amount.
+- It's unranked only if no scope has nine eligible sellers, or if token prices leave fewer than nine in a scope that's wider than its city.
 - It's compared with another model only if the catalogue then has both in one kind, only at the amount that their worths give, and only if its own model has fewer than nine eligible sellers in its condition.
 - A new item is compared with used ones only if there are fewer than nine new and tokunbo sellers together.
 - It takes the next number of its model and of the kind that its model is then in, and of no other.
@@ -143,7 +156,8 @@ A refusal is `ERR` and a word: `arguments` for the wrong number of them, the nam
 Names, ids, prices and percents are checked as a line is parsed. A saved bargain's rank and group are checked when it's read from disk. Its caution is worked out from that group each time it's sent.
 
 ## What's only tested
-- Which 29 sellers a busy market's group has, that it has each one's latest ad, and that a narrower scope's peers stay when it widens. These are compared with a plain model over random histories, with and without changing kinds, as is what buyers get when they read slowly and resume.
+- Which 29 sellers are gathered in a busy market, that each one's latest ad is, and that a narrower scope's peers stay when it widens. So it's also only tested that no older ad or further seller takes a token price's place. These are compared with a plain model over random histories, with and without changing kinds and token prices, as is what buyers get when they read slowly and resume.
+- That leaving out token prices never takes a caution away.
 - That a connection wakes when there's a bargain, labels it with the right subscription, and uses the right time. The tests have racing feeds, buyers who come and go, and one who's cut off for reading nothing.
 - That confirmed ads, edits, removals and changes of kind survive crashes, power failures and disk faults.
 - That an older broker's data opens, and its bargains keep their number, group and rank. The order of its ads in a kind's group.
