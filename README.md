@@ -114,25 +114,30 @@ A refusal is `ERR` and a word: `arguments` for the wrong number of them, the nam
 - **Restoring older data may give numbers out again.** The broker doesn't check for that as it starts, whether it's an old backup, a log that's cut short or an empty folder. Buyers should then resume from 0, or they may get `ERR after` or miss bargains.
 
 ## What's proved
+Here an ad is **recent** if it's under 14 days old and dated at most a day ahead. A seller is **eligible** if they have a recent ad in the scope, and aren't the judged ad's own seller. What a peer of another model **asks** is the amount that it counts as.
+
 **Posting**
-- An ad is taken, unless it's a repeat or its seller already has 200 other recent ads for that model. A repeat or a refusal changes nothing. An ad that's 14 days old, or dated more than a day ahead, is neither a repeat nor part of that quota.
-- Its group is gathered in the narrowest scope that has nine eligible sellers, or in the country if token prices leave the city with fewer. That has every eligible seller in the scope, or else 29 of them, and only ads that are listed at the time, under 14 days old and dated at most a day ahead.
-- It's ranked among exactly the gathered peers whose amount is at least a tenth of their median. That's at least half of them, and all of them if none asks over ten times another's amount.
+- An ad is taken, unless it repeats a recent ad or its seller already has 200 other recent ads for that model. A repeat or a refusal changes nothing.
+- Its group is gathered in the narrowest scope that has nine eligible sellers, or in the country if token prices leave the city with fewer.
+- The gathered group has every eligible seller in that scope, or else 29 of them. Its ads are all recent, and none has been removed or replaced by an edit.
+- The ad is ranked among exactly the gathered peers who ask at least a tenth of the gathered median. At least half of them stay, and all do if none asks over ten times what another does.
 - It's unranked only if no scope has nine eligible sellers, or if token prices leave fewer than nine in a scope that's wider than its city.
 - It's compared with another model only if the catalogue then has both in one kind, only at the amount that their worths give, and only if its own model has fewer than nine eligible sellers in its condition.
 - A new item is compared with used ones only if there are fewer than nine new and tokunbo sellers together.
 - It takes the next number of its model and of the kind that its model is then in, and of no other.
-- It's kept as a bargain, under just those numbers, exactly when it's in the cheapest 50%. An edit or a removal takes away that ad's bargain, and no other ad or bargain.
+- It's kept as a bargain, under just those numbers, exactly when it's in the cheapest 50%.
+- An edit or a removal takes away that ad's old bargain, and no other ad or bargain.
 - Each step of the job that removes ads dated over a day ahead takes at least one, if there are any, and no other ad.
 - No request or background job leaves a bargain whose ad has changed or gone, gives a number out again, or adds or alters a bargain under a number that's already been given.
 
-**The catalogue.** Putting a model in a kind, or taking it out, changes no other model. It's refused exactly when the model would be the kind's 51st, and then nothing changes.
+**The catalogue.** Putting a model in a kind, or taking it out, changes no other model. `KIND` is refused exactly when the model would be the kind's 51st, and then nothing changes.
 
 **Each match,** as its JSON reads back:
 - Its group has at least 9 sellers, each of them once, and neither the ad itself nor its seller.
-- Its group is within the stated scope's place and condition, and in no better condition, at prices that were under 14 days old. It has no other model if that scope is `city` or `country`.
-- A peer has `counts_as` exactly if it's of another model, and what it asks below is then that amount.
-- The rank and the median are exact for that group. There's a caution exactly when more than double is asked by at least half of the group, or of its peers in any one condition that it has. So a price always has one if it's under half of the stated median, or of any condition's median in the group.
+- Each peer is in the place and condition that the stated scope allows, never in a better condition, and was under 14 days old. None is of another model if the scope is `city` or `country`.
+- A peer has `counts_as` exactly if it's of another model.
+- The rank and the median are exact for that group.
+- There's a caution exactly when at least half of the group, or of its peers in any one condition, ask more than double the price. So a price always has one if it's under half of the stated median, or of any condition's median in the group.
 - Its ad, group, scope, time and number are those of the kept bargain.
 - Most of a bargain's group, and five sellers at least, ask more.
 
@@ -142,11 +147,13 @@ A refusal is `ERR` and a word: `arguments` for the wrong number of them, the nam
 - It passes over no such bargain. While it's behind, each step moves it on, and once it has caught up, none is left.
 - Each bargain that it yields is written to the connection as one `MATCH`, unless the connection ends first.
 
-**Output.** Each reply or match is handed to the network before the next is written, and before another write is saved.
+**Output.** A connection hands each reply or match to the network before it writes the next, and before it saves another change. Other connections carry on meanwhile.
 
 **Access.** A connection can't change the market until a token that it sent has been accepted. The only other changes are made by the jobs that free lapsed rows.
 
 ### Where the proofs stop
+- They leave out a full memory and a failing disk, for which a good `AD` or `KIND` may get `ERR down`.
+- A token price is defined by the gathered median, and not by what the seller meant. If over half of a gathered group ask 1,000, those prices all count. If half ask 99,999,999, the real prices are the ones left out.
 - They take the word of Stet's libraries for the store's tables and indexes, for checking tokens, and for sending bytes.
 - They cover a market that began empty and has only been changed by the broker. Nothing checks at startup that the saved ads, bargains and numbers agree with each other.
 - They take the time as they're given it, and an ad's age by its date. They take a seller's id as the site gives it.
@@ -156,12 +163,13 @@ A refusal is `ERR` and a word: `arguments` for the wrong number of them, the nam
 Names, ids, prices and percents are checked as a line is parsed. A saved bargain's rank and group are checked when it's read from disk. Its caution is worked out from that group each time it's sent.
 
 ## What's only tested
-- Which 29 sellers are gathered in a busy market, that each one's latest ad is, and that a narrower scope's peers stay when it widens. So it's also only tested that no older ad or further seller takes a token price's place. These are compared with a plain model over random histories, with and without changing kinds and token prices, as is what buyers get when they read slowly and resume.
-- That leaving out token prices never takes a caution away.
-- That a connection wakes when there's a bargain, labels it with the right subscription, and uses the right time. The tests have racing feeds, buyers who come and go, and one who's cut off for reading nothing.
+- Which ads are gathered: the latest 29 sellers, each by their latest ad, with a narrower scope's peers kept when it widens. So it's also only tested that no older ad or further seller takes a token price's place. The tests compare the broker with a plain model over random histories, which include changing kinds, token prices, and buyers who read slowly and resume.
+- That leaving out token prices takes no caution away from an ad that's still ranked in the same scope. If they make a city's group widen, the caution goes by the country's group, and may be lost.
+- That a connection wakes when there's a bargain, labels it with the right subscription, remembers what it has already sent, and uses the right time. The tests have racing feeds, buyers who come and go, and one who's cut off for reading nothing.
 - That confirmed ads, edits, removals and changes of kind survive crashes, power failures and disk faults.
 - That an older broker's data opens, and its bargains keep their number, group and rank. The order of its ads in a kind's group.
 - That buyers who read nothing fit in memory, with every connection taken.
 - That the jobs run: ads and bargains are freed when they lapse, and not before, the catalogue isn't, and those from a fast clock are gone within the hour, through restarts and disk faults.
 - That the token isn't logged or saved, and that a near guess is refused like any other.
-- Parsing, the replies' wording, `ERR busy`, timeouts, and that the quotas are enforced.
+- That each request is read and carried out as it was sent, and what its reply says. That includes the rank and the caution in the reply to an `AD`.
+- `ERR busy`, timeouts, and that the quotas on ads and subscriptions are enforced.
