@@ -1,103 +1,21 @@
 #!/usr/bin/env python3
 """Runs the built broker over real sockets, with the largest inputs and many buyers.
 
-PROGRAM is the broker's path and PORT is a free port. ADS, BUYERS and DEALER_ADS raise the load.
+ADS, BUYERS and DEALER_ADS raise the load.
 """
-import json
 import os
 import random
-import resource
 import select
 import socket
-import statistics
-import subprocess
 import time
-from concurrent.futures import ThreadPoolExecutor
-from contextlib import contextmanager
 
-PORT = int(os.environ["PORT"])
+from harness import KIND, WORTHS, Client, broker, feed, fill_kind, post_together, timed
+
 ADS = int(os.environ.get("ADS", 3_000))
 BUYERS = int(os.environ.get("BUYERS", 200))
 DEALER_ADS = int(os.environ.get("DEALER_ADS", 5))  # For each model. The quota is 200.
 FEW_FILES = 200
 LITTLE_MEMORY = "64M"
-TOKEN = os.urandom(16).hex()
-KIND = "k" * 64
-WORTHS = {f"{i:064}": 1_000_000 - i for i in range(50)}
-
-
-def counts_as(peer, ad):
-    """Fails for two models that aren't both in the kind."""
-    if peer["model"] == ad["model"]:
-        return None
-    return max(1, min(peer["price"] * WORTHS[ad["model"]] // WORTHS[peer["model"]], 10**12))
-
-
-class Client:
-    def __init__(self):
-        self.socket = socket.create_connection(("127.0.0.1", PORT), timeout=120)
-        self.lines = self.socket.makefile()
-
-    def ask_all(self, requests):
-        replies = []
-        for at in range(0, len(requests), 100):
-            batch = requests[at : at + 100]
-            self.socket.sendall("".join(f"{request}\n" for request in batch).encode())
-            replies += [self.lines.readline().strip() for _ in batch]
-        return replies
-
-    def ask(self, request):
-        return self.ask_all([request])[0]
-
-    def next_match(self):
-        """Reads a match, and checks it against SPEC.md."""
-        match = json.loads(self.lines.readline().removeprefix("MATCH "))
-        ad, peers = match["ad"], [peer["ad"] for peer in match["group"]]
-        assert len(peers) >= 9
-        assert len({each["seller"] for each in peers + [ad]}) == len(peers) + 1 == match["out_of"]
-        assert all(peer["id"] != ad["id"] for peer in peers)
-        assert all(peer.get("counts_as") == counts_as(peer["ad"], ad) for peer in match["group"])
-        asked = [(peer["condition"], counts_as(peer, ad) or peer["price"]) for peer in peers]
-        assert match["rank"] == 1 + sum(amount <= ad["price"] for _, amount in asked)
-        medians = [match["median"]] + [
-            statistics.median_high(amount for each, amount in asked if each == condition)
-            for condition in {peer["condition"] for peer in peers}
-        ]
-        assert match["caution"] == (2 * ad["price"] < max(medians))
-        return match
-
-
-def feed():
-    client = Client()
-    assert client.ask(f"FEED {TOKEN}") == "OK"
-    return client
-
-
-@contextmanager
-def broker(max_files=None, memory=None, data="data"):
-    def limit_files():
-        if max_files:
-            resource.setrlimit(resource.RLIMIT_NOFILE, (max_files, max_files))
-
-    command = [os.environ["PROGRAM"], "--listen", f"127.0.0.1:{PORT}", "--data", data]
-    environment = {**os.environ, "FEED_TOKENS": f"site:{TOKEN}"}
-    if memory:
-        environment["STET_MEMORY"] = memory
-    process = subprocess.Popen(
-        command, env=environment, stdout=subprocess.PIPE, preexec_fn=limit_files
-    )
-    try:
-        assert process.stdout.readline().startswith(b"listening on ")
-        yield process
-    finally:
-        process.kill()
-        process.wait()
-
-
-def post_together(ads, feeds=16):
-    with ThreadPoolExecutor(feeds) as pool:
-        shares = pool.map(lambda i: feed().ask_all(ads[i::feeds]), range(feeds))
-        assert all(reply.startswith("OK ") for share in shares for reply in share)
 
 
 def longest_match_reaches_every_buyer():
@@ -127,11 +45,6 @@ def dealers_at_their_quota_count_once():
     site = feed()
     assert site.ask("AD one-more d0 honda used kano 500") == "ERR quota"
     assert site.ask("AD cheap bola honda new lagos 400") == "OK rank 1 of 10 same_or_worse"
-
-
-def fill_kind():
-    replies = feed().ask_all([f"KIND {KIND} {model} {worth}" for model, worth in WORTHS.items()])
-    assert set(replies) == {"OK"}
 
 
 def longest_match_reaches_every_buyer_of_a_kind():
@@ -231,13 +144,6 @@ def stalled_buyers_in_every_slot_fit_in_memory(subscribe, models):
     for i in range(40):
         assert site.ask(f"AD h{i} bola honda used kano 500") == "OK unranked"
         assert hangups.poll(100) == []
-
-
-def timed(step, *arguments):
-    started = time.monotonic()
-    result = step(*arguments)
-    print(f"{step.__name__}: {time.monotonic() - started:.2f} s", flush=True)
-    return result
 
 
 with broker():
