@@ -17,6 +17,10 @@ TOKEN = os.urandom(16).hex()
 KIND = "k" * 64
 WORTHS = {f"{i:064}": 1_000_000 - i for i in range(50)}
 
+# Some scripts open thousands of connections.
+_, MOST_FILES = resource.getrlimit(resource.RLIMIT_NOFILE)
+resource.setrlimit(resource.RLIMIT_NOFILE, (MOST_FILES, MOST_FILES))
+
 
 def counts_as(peer, ad):
     """Fails for two models that aren't both in the kind."""
@@ -84,6 +88,13 @@ def broker(max_files=None, memory=None, data="data"):
     finally:
         process.kill()
         process.wait()
+
+
+def cpu_time(process):
+    """Returns the seconds that a process has computed for, which a busy machine hardly changes."""
+    with open(f"/proc/{process.pid}/stat") as stat:
+        user, system = stat.read().rpartition(")")[2].split()[11:13]
+    return (int(user) + int(system)) / os.sysconf("SC_CLK_TCK")
 
 
 def post_together(ads, feeds=16):
