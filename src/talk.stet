@@ -129,12 +129,16 @@ fn Session.read_line_unless_behind(self, edit connection: listener.Connection) -
   connection.idle_timeout = if may_be_silent { forever } else { options.idle_timeout }
   connection.mark_idle()
 
-  news = database.watch(state => @subscriptions.any((_, it) => it.is_behind(state))) catch failure {
+  news = @watch_topics()
+  connection.read_line_or(max_line_size, news.key, () => news.is_due())
+}
+
+// This is due once a subscription may be behind. Every connection that's woken costs the feed time.
+fn Session.watch_topics(self) -> saved_state.Watch {
+  database.watch(state => @subscriptions.any((_, it) => it.is_behind(state))) catch failure {
     Log.line("can't watch the market: {failure}")
     fail listener.EndReason.aborted
   }
-
-  connection.read_line_or(max_line_size, news.key, () => news.is_due())
 }
 
 // ## Requests
