@@ -18,6 +18,7 @@ The owner has settled the 14 days, the 9 to 29 sellers, half as the line for a c
 10. An ad is compared with another model only within its kind, only at the amount that their worths give, and only if its own model has too few sellers in its condition.
 11. A model's or a kind's numbers never go back, even if the kind is emptied.
 12. No newly judged ad is ranked against a token price, which is an amount under a tenth of its gathered group's median, and no other gathered peer is left out.
+13. Buyers who wait for other models or kinds never stall a connected feed.
 
 ## Other rules
 - An ad is judged once, when it arrives. Later prices, kinds and worths don't make it a bargain or take that back, and an unranked ad isn't judged again when peers turn up.

@@ -109,7 +109,7 @@ A refusal is `ERR` and a word: `arguments` for the wrong number of them, the nam
 - **The site vouches for the worths.** The broker can't check one, so a wrong one can make false bargains.
 - **The site vouches for its sellers.** The broker can't tell that two ids are one person.
 - **Requests carry no version.** The broker takes a resent older price, or a resent ad that has since been removed, for news, and alerts buyers again. So follow the advice on resending above.
-- **Buyers have no account or rate.** Thousands of them can slow the ads, or take every connection. Limit them at a proxy, and have the feed connect from an address that no buyer shares, or a full broker may lock it out.
+- **Buyers have no account or rate.** Thousands of them can take every connection, and can slow the ads if they watch the ad's own model or kind, or are catching up. Limit them at a proxy, and have the feed connect from an address that no buyer shares, or a full broker may lock it out.
 - **A bargain that an older broker judged by future prices is still sent,** for the rest of its day.
 - **Restoring older data may give numbers out again.** The broker doesn't check for that as it starts, whether it's an old backup, a log that's cut short or an empty folder. Buyers should then resume from 0, or they may get `ERR after` or miss bargains.
 
@@ -166,6 +166,7 @@ Names, ids, prices and percents are checked as a line is parsed. A saved bargain
 - Which ads are gathered: the latest 29 sellers, each by their latest ad, with a narrower scope's peers kept when it widens. So it's also only tested that no older ad or further seller takes a token price's place. The tests compare the broker with a plain model over random histories, which include changing kinds, token prices, and buyers who read slowly and resume.
 - That leaving out token prices takes no caution away from an ad that's still ranked in the same scope. If they make a city's group widen, the caution goes by the country's group, and may be lost.
 - That a connection wakes when there's a bargain, labels it with the right subscription, remembers what it has already sent, and uses the right time. The tests have racing feeds, buyers who come and go, and one who's cut off for reading nothing.
+- That a change wakes only the buyers whose model or kind has a new ad, so that 5,000 others cost an ad next to nothing.
 - That confirmed ads, edits, removals and changes of kind survive crashes, power failures and disk faults.
 - That an older broker's data opens, and its bargains keep their number, group and rank. The order of its ads in a kind's group.
 - That buyers who read nothing fit in memory, with every connection taken.

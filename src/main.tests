@@ -736,6 +736,21 @@ test "a kept bargain keeps the token price in its group, until its ad is edited"
   })
 }
 
+test "new ads count as later than an older broker's, through a restart" {
+  with_data(data_before_tokens, () => {
+    sign_in("feed")
+    put_in_kind("old", [("h", 1), ("i", 1), ("j", 1), ("k", 1)])
+    _ = send("feed", "AD first ade i used lagos 300000")
+    kill()
+    start([])
+    sign_in("after")
+    _ = send("after", "AD second chidi j used lagos 300000")
+    _ = send("after", "AD third dayo k used lagos 100000")
+    expect kept_in_kind("buyer", "old").map(found => copy peer_ids(found)[..2])
+      == [["second", "first"]]
+  })
+}
+
 // ## Lapsing
 
 // Only a row that's really gone stays gone when the clock is put back.

@@ -69,6 +69,7 @@ BargainIndexes is store.Indexes<BargainKey, Frozen<Verdict>> {
   }
 }
 
+// Keep all that changes in tables. A change to any other field wakes every buyer's connection.
 pub type Market {
   pub catalogue: Catalogue = Catalogue(),
   entries: store.Table<Id, Entry, store.InMemory, EntryIndexes> = store.Table(),
@@ -82,10 +83,12 @@ pub type Market {
   last_numbers: store.Table<Name, Number> = store.Table(),
   last_kind_numbers: store.Table<Name, Number> = store.Table(),
 
-  last_arrival: Number = 0,
+  // Its one row, "arrival", is that of the latest ad. It carries on from an older broker's.
+  counters: store.Table<Text, Number> = store.Table(),
+  last_older_arrival: Number = 0,
 }
 
-pub Market is store.Tables
+pub Market is store.Tables { last_older_arrival as "last_arrival" }
 
 pub Market is saved_state.Stored {
   // These are proved for every change, whether a request or a job makes it, and never run.
@@ -365,8 +368,9 @@ pub fn Market.post(edit self, listing: Listing) -> Outcome {
 // Lists an ad under the next number of its model, and of the kind that its model is now in.
 fn Market.add_entry(edit self, listing: Listing) -> Entry {
   model = listing.ad.model
-  @last_arrival += 1
-  var entry = Entry { listing, number: @last_number(:model(model)) + 1, arrival: @last_arrival }
+  arrival = (@counters.get("arrival") else @last_older_arrival) + 1
+  @counters.put("arrival", arrival)
+  var entry = Entry { listing, number: @last_number(:model(model)) + 1, arrival }
   @last_numbers.put(model, entry.number)
   if @catalogue.kind_of(model) is some(kind) {
     number = @last_number(:kind(kind)) + 1
