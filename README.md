@@ -42,7 +42,7 @@ Nobody else sells that Honda, so it's ranked among the ten Firmans, each at doub
 ### In production
 There's no TLS, so keep the feed on a private network or behind a TLS proxy. Recent ads are held in memory and saved in the data folder. In one run, 200,000 ads posted within a minute took 490 MB, or 540 MB with every model in a kind. Connections may take half of the memory limit (`STET_MEMORY`), so keep the ads within the other half.
 
-An ad whose group widens to its kind steps over each seller's older ads in all of the kind's models, and other writes wait for it. At worst, with 28 dealers at their quota in each of 49 other models, that took a quarter of a second.
+Writes take turns. An ad steps over its peers' older ads in its own city, but in any wider scope it only looks at each seller's latest ad for each model. So 32,000 ads from 8 dealers in a kind of 50 models load in about 20 s, which is under twice the time with no kind. Ads that an older broker saved are still stepped over, until their seller next posts for that model and condition.
 
 An older broker's data folder opens as it is, but that broker may then refuse it. So copy the folder first if you might go back.
 
@@ -167,6 +167,7 @@ Names, ids, prices and percents are checked as a line is parsed. A saved bargain
 - That leaving out token prices takes no caution away from an ad that's still ranked in the same scope. If they make a city's group widen, the caution goes by the country's group, and may be lost.
 - That a connection wakes when there's a bargain, labels it with the right subscription, remembers what it has already sent, and uses the right time. The tests have racing feeds, buyers who come and go, and one who's cut off for reading nothing.
 - That a change wakes only the buyers whose model or kind has a new ad, so that 5,000 others cost an ad next to nothing.
+- That dealers' older ads don't make an ad slower to judge within its kind.
 - That confirmed ads, edits, removals and changes of kind survive crashes, power failures and disk faults.
 - That an older broker's data opens, and its bargains keep their number, group and rank. The order of its ads in a kind's group.
 - That buyers who read nothing fit in memory, with every connection taken.

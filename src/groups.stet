@@ -1,6 +1,6 @@
 // Which ads another may be compared with.
 import server/store
-import ./ads { Ad, Condition, Listing, Naira, Name }
+import ./ads { Ad, Condition, Id, Listing, Naira, Name }
 import ./kinds { Catalogue }
 
 // Prices stop counting after this long.
@@ -149,6 +149,11 @@ pub fn Group.widen(edit self) -> Bool {
 
 pub fn Group.is_full(self) -> Bool { @peers.size >= max_peers }
 
+// Whether this seller is neither the judged ad's own, nor counted yet.
+pub fn Group.may_add(self, seller: Id) -> Bool {
+  seller != @ad.seller and not @peers.any(peer => peer.ad.seller == seller)
+}
+
 // Whether offering this listing would be of no use, since it's ineligible or its seller is counted.
 pub spec fn Group.accounts_for(self, listing: Listing, catalogue: Catalogue) -> Bool {
   not is_eligible(@ad, @scope, @now, listing, catalogue)
@@ -169,7 +174,7 @@ pub fn Group.offer(edit self, other: Listing, catalogue: Catalogue) {
   }
 
   if @is_full() or not is_recent(other, @now) or not is_peer(@ad, @scope, other.ad) { return }
-  if @peers.any(peer => peer.ad.seller == other.ad.seller) { return }
+  if not @may_add(other.ad.seller) { return }
   var peer = Peer { ad: other.ad, posted: other.posted }
   if other.ad.model != @ad.model {
     amount = catalogue.price_as(@ad.model, other.ad) else return

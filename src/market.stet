@@ -10,7 +10,7 @@ import ./kinds { Catalogue }
 import ./rejection { Rejection }
 import ./verdicts { Verdict }
 
-// Gathering a group steps over each seller's older ads, so this bounds that work.
+// A post steps over its seller's other ads, and a city's group over each peer's. This bounds both.
 const max_ads_per_seller_and_model = 200
 
 // How long a bargain waits for a buyer who's behind or disconnected.
@@ -32,13 +32,25 @@ data Entry {
   arrival: Number = 0,
   // The kind that its model was in when it arrived, and its number there.
   in_kind: KindKey? = none,
+  // Whether its seller has a later ad for this model and condition, which would count in its place.
+  // An older broker's ads aren't marked until their seller posts another.
+  is_superseded: Bool = false,
 }
 
-// The first two serve the scopes, and list a model's ads in order of arrival. A Text is the name of
-// a condition. Give an ad at most one key in each, or a proof can't tell which ads a walk reaches.
+// A model's ads in one condition are indexed in piles, so that a group needn't step over dealers'
+// older ones. One pile has every seller's latest, and a seller's id names a pile of their others.
+const latest_pile = ""
+
+fn Entry.pile(self) -> Text {
+  if @is_superseded { @listing.ad.seller } else { latest_pile }
+}
+
+// The first two serve the scopes, and list a model's ads in order of arrival. The first Text is the
+// name of a condition, and the second of a pile. Give an ad at most one key in each, or a proof
+// can't tell which ads a walk reaches.
 data EntryIndexes {
   city: store.Index<(Name, Text, Name, Number)>,
-  country: store.Index<(Name, Text, Number)>,
+  country: store.Index<(Name, Text, Text, Number)>,
   seller: store.Index<(Name, Id)>,
   posted: store.Index<Moment>,
   lapses: store.Due,
@@ -48,7 +60,7 @@ EntryIndexes is store.Indexes<Id, Entry> {
   fn add_keys(edit self, _id: Id, entry: Entry) {
     ad = entry.listing.ad
     @city.add((ad.model, ad.condition.name, ad.city, entry.number))
-    @country.add((ad.model, ad.condition.name, entry.number))
+    @country.add((ad.model, ad.condition.name, entry.pile(), entry.number))
     @seller.add((ad.model, ad.seller))
     @posted.add(entry.listing.posted)
     @lapses.add(entry.listing.posted + groups.recent)
@@ -116,7 +128,7 @@ pub fn Market.last_number(self, topic: Topic) -> Number {
 // group that has widened already has every seller in the narrower ones.
 fn Market.gather(self, edit group: Group) {
   claim group.ad == old group.ad and group.now == old group.now and group.scope == old group.scope
-  claim if @has_narrower_scopes(old group) { @is_gathered(group) }
+  claim if @has_latest_ads() and @has_narrower_scopes(old group) { @is_gathered(group) }
   claim if @lists_peers(old group) { @lists_peers(group) }
   claim if has_current_prices(old group) { has_current_prices(group) }
   claim if has_fair_amounts(old group, @catalogue) { has_fair_amounts(group, @catalogue) }
@@ -126,34 +138,35 @@ fn Market.gather(self, edit group: Group) {
   match group.scope {
     :city =>
       fill(edit group, @catalogue, @entries.all_by(it => it.city).under((model, condition, city)))
-    :country =>
-      fill(edit group, @catalogue, @entries.all_by(it => it.country).under((model, condition)))
-    :kind | :down_to_tokunbo | :same_or_worse => @fill_from_kind(edit group)
+    :country | :kind | :down_to_tokunbo | :same_or_worse => @fill_from_piles(edit group)
   }
 }
 
-// One model's ads in one condition that are still to be offered, latest first.
+// The ads in one pile that are still to be offered, latest first.
 type Walk {
   latest: Entry,
-  earlier: store.Iter<Id, Entry, store.InMemory, store.ByIndex<(Name, Text, Number)>>,
+  earlier: store.Iter<Id, Entry, store.InMemory, store.ByIndex<(Name, Text, Text, Number)>>,
 }
 
-fn Market.walk(self, model: Name, condition: Condition) -> Walk? {
+fn Market.walk(self, model: Name, condition: Condition, pile: Str) -> Walk? {
+  from self
   claim if result is some(walk) { @is_walked_by(walk) }
   claim every id: Id {
     if @entries.row(id) is some(entry)
         and entry.listing.ad.model == model
-        and entry.listing.ad.condition == condition {
+        and entry.listing.ad.condition == condition
+        and entry.pile() == pile {
       result is some(walk) and walk.has_left(id, entry)
     }
   }
 
-  var earlier = @entries.all_by(it => it.country).under((model, condition.name)).reversed()
+  var earlier = @entries.all_by(it => it.country).under((model, condition.name, pile)).reversed()
   spec rows = earlier.rows_left()
   prove every id: Id {
     if @entries.row(id) is some(entry)
         and entry.listing.ad.model == model
-        and entry.listing.ad.condition == condition {
+        and entry.listing.ad.condition == condition
+        and entry.pile() == pile {
       earlier.plan.rows.get(id) == entry and rows.has(id)
     }
   }
@@ -162,11 +175,11 @@ fn Market.walk(self, model: Name, condition: Condition) -> Walk? {
   Walk { latest, earlier }
 }
 
-// Merges a walk for each model of the kind. An index by kind would need no merge, but then a model
+// Merges a walk for each model in the scope. An index by kind would need no merge, but then a model
 // couldn't change its kind without rewriting all of its ads.
-fn Market.fill_from_kind(self, edit group: Group) {
+fn Market.fill_from_piles(self, edit group: Group) {
   claim group.ad == old group.ad and group.now == old group.now and group.scope == old group.scope
-  claim if @has_narrower_scopes(old group) { @is_gathered(group) }
+  claim if @has_latest_ads() and @has_narrower_scopes(old group) { @is_gathered(group) }
   claim if @lists_peers(old group) { @lists_peers(group) }
   claim if has_current_prices(old group) { has_current_prices(group) }
   claim if has_fair_amounts(old group, @catalogue) { has_fair_amounts(group, @catalogue) }
@@ -179,29 +192,53 @@ fn Market.fill_from_kind(self, edit group: Group) {
     invariant every id: Id {
       if @entries.row(id) is some(entry)
           and models[..done].has(entry.listing.ad.model)
-          and entry.listing.ad.condition == condition {
+          and entry.listing.ad.condition == condition
+          and not entry.is_superseded {
         any walk in walks { walk.has_left(id, entry) }
       }
     }
 
-    walks.push(@walk(model, condition) else continue)
+    walks.push(@walk(model, condition, latest_pile) else continue)
   }
 
   while not group.is_full() {
     invariant every walk in walks { @is_walked_by(walk) }
     invariant if @has_narrower_scopes(old group) {
       every id: Id {
-        if @entries.row(id) is some(entry) {
+        if @entries.row(id) is some(entry) and not entry.is_superseded {
           group.accounts_for(entry.listing, @catalogue)
             or any walk in walks { walk.has_left(id, entry) }
         }
       }
     }
 
+    invariant if @has_narrower_scopes(old group) {
+      every id: Id {
+        every other: Id {
+          if @entries.row(id) is some(entry)
+              and @entries.row(other) is some(latest)
+              and latest.stands_for(entry) {
+            group.accounts_for(entry.listing, @catalogue)
+              or (any walk in walks { walk.has_left(id, entry) })
+              or any walk in walks { walk.has_left(other, latest) }
+          }
+        }
+      }
+    }
+
     at = walks.find_max_by(walk => (walk.latest.arrival, walk.latest.listing.posted)) else break
-    group.offer(walks[at].latest.listing, @catalogue)
-    if walks[at].earlier.next()?.value() is some(entry) {
-      walks[at].latest = entry
+    entry = walks[at].latest
+    group.offer(entry.listing, @catalogue)
+
+    // A seller's latest ad may have lapsed, or be the one that's being edited.
+    if not entry.is_superseded
+        and group.may_add(entry.listing.ad.seller)
+        and @walk(entry.listing.ad.model, condition, entry.listing.ad.seller) is some(older) {
+      walks.push(older)
+    }
+
+    if walks[at].earlier.next()?.value() is some(next) {
+      walks[at].latest = next
     } else {
       walks.swap_remove(at)
     }
@@ -247,18 +284,20 @@ fn fill<K: store.SavedKey>(
 // Judges an ad in the narrowest scope that has enough sellers, whether or not a wider one would
 // flatter it.
 fn Market.judge(self, ad: Ad, now: Moment) -> Verdict? {
-  claim @is_judged(ad, now, result)
+  claim if @has_latest_ads() { @is_judged(ad, now, result) }
 
   var group = Group(ad, now)
   loop {
     // Each scope that has been left behind had too few sellers.
-    invariant @is_narrowest(ad, group.scope, now) and @has_narrower_scopes(group)
+    invariant if @has_latest_ads() {
+      @is_narrowest(ad, group.scope, now) and @has_narrower_scopes(group)
+    }
 
     @gather(edit group)
-    proof if group.peers.size < 9 { too_few_sellers(self, group) }
+    proof if @has_latest_ads() and group.peers.size < 9 { too_few_sellers(self, group) }
     if group.peers.size >= verdicts.min_peers {
       left = group.without_token_prices()
-      proof no_needless_condition(self, group)
+      proof if @has_latest_ads() { no_needless_condition(self, group) }
       verdict = verdicts.judge(left)
 
       // Token prices may leave too few. A city can then draw on the country, but with nine sellers
@@ -302,7 +341,7 @@ pub fn Market.post(edit self, listing: Listing) -> Outcome {
 
   // Any other is judged against the ads that were there, and listed under the next number of its
   // model and of its kind.
-  claim if succeeds {
+  claim if succeeds and was.is_valid() {
     match result {
       :repeat => true
       :unranked => was.is_judged(listing.ad, listing.posted, none)
@@ -311,9 +350,7 @@ pub fn Market.post(edit self, listing: Listing) -> Outcome {
   }
 
   claim if succeeds and not is_repeat {
-    @lists(listing) and every id: Id {
-      id == listing.ad.id or @entries.row(id) == was.entries.row(id)
-    }
+    @lists(listing) and every id: Id { id == listing.ad.id or @keeps_ad(was, id) }
   }
 
   claim if succeeds and not is_repeat { @has_numbered(was, listing.ad) }
@@ -367,6 +404,10 @@ pub fn Market.post(edit self, listing: Listing) -> Outcome {
 
 // Lists an ad under the next number of its model, and of the kind that its model is now in.
 fn Market.add_entry(edit self, listing: Listing) -> Entry {
+  claim @entries.row(listing.ad.id) == result and result.listing == listing
+  claim every id: Id { id == listing.ad.id or @keeps_ad(old self, id) }
+  claim if (old self).has_latest_ads() { @has_latest_ads() }
+
   model = listing.ad.model
   arrival = (@counters.get("arrival") else @last_older_arrival) + 1
   @counters.put("arrival", arrival)
@@ -378,17 +419,54 @@ fn Market.add_entry(edit self, listing: Listing) -> Entry {
     entry.in_kind = (kind, number)
   }
 
+  @supersede_others(listing.ad)
   @entries.insert(listing.ad.id, entry)
   entry
+}
+
+// Marks the seller's listed ads for this one's model and condition.
+fn Market.supersede_others(edit self, ad: Ad) {
+  claim every id: Id { @keeps_ad(old self, id) }
+  claim every id: Id {
+    if (old @entries).row(id) is some(was) and @entries.row(id) is some(entry) {
+      entry.is_superseded == (was.is_superseded or is_same_stock(was.listing.ad, ad))
+    }
+  }
+
+  var ids = List<Id>()
+  for row in @entries.all_with_key(it => it.seller, (ad.model, ad.seller)) {
+    invariant every id in ids {
+      @entries.row(id) is some(entry) and is_same_stock(entry.listing.ad, ad)
+    }
+
+    invariant every id: Id {
+      if @entries.row(id) is some(entry) and is_same_stock(entry.listing.ad, ad) {
+        entry.is_superseded or ids.has(id) or _rest.rows_left().has(id)
+      }
+    }
+
+    entry = row.value()
+    if entry.listing.ad.condition == ad.condition and not entry.is_superseded {
+      ids.push(row.key())
+    }
+  }
+
+  for done, id in ids {
+    invariant every other: Id {
+      if (old @entries).row(other) is some(was) and @entries.row(other) is some(entry) {
+        entry.is_superseded == (was.is_superseded or ids[..done].has(other))
+      }
+    }
+
+    _ = @entries.update(id, entry => { entry.is_superseded = true })
+  }
 }
 
 // Forgets an ad, if there is one with this id. Buyers who haven't been sent it yet won't be.
 pub fn Market.remove(edit self, id: Id) {
   // The ad and its bargain are gone, and all others stay.
   claim @entries.row(id) is none
-  claim every other: Id {
-    other == id or @entries.row(other) == (old @entries).row(other)
-  }
+  claim every other: Id { other == id or @keeps_ad(old self, other) }
 
   claim if (old self).is_valid() {
     @is_valid() and every topic: Topic {
@@ -399,6 +477,35 @@ pub fn Market.remove(edit self, id: Id) {
   entry = @entries.get(id) else return
   @entries.remove(id)
   @remove_bargain_of(entry)
+  if not entry.is_superseded { @restore_previous(entry.listing.ad) }
+}
+
+// Has the latest of the ads that this one superseded take its place.
+fn Market.restore_previous(edit self, ad: Ad) {
+  claim every id: Id { @keeps_ad(old self, id) }
+  claim every id: Id {
+    if (old @entries).row(id) is some(was) and not was.is_superseded { @entries.row(id) == was }
+  }
+
+  claim every id: Id {
+    if @entries.row(id) is some(entry)
+        and entry.is_superseded
+        and is_same_stock(entry.listing.ad, ad) {
+      any other: Id {
+        @entries.row(other) is some(latest) and latest.stands_for(entry)
+      }
+    }
+  }
+
+  pile = @entries.all_by(it => it.country).under((ad.model, ad.condition.name, ad.seller))
+  id = pile.keys().last() else return
+  prove @entries.row(id) is some(previous)
+    and previous.is_superseded
+    and is_same_stock(previous.listing.ad, ad)
+  _ = @entries.update(id, entry => { entry.is_superseded = false })
+  prove @entries.row(id) is some(latest)
+    and not latest.is_superseded
+    and is_same_stock(latest.listing.ad, ad)
 }
 
 fn Market.remove_bargain_of(edit self, entry: Entry) {
@@ -482,7 +589,7 @@ pub fn Market.future_ads(self, now: Moment) -> List<Id> {
 pub fn Market.remove_future_ads(edit self, now: Moment) -> Bool {
   // No other ad is touched.
   claim every id: Id {
-    (old self).is_from_the_future(id, now) or @entries.row(id) == (old @entries).row(id)
+    (old self).is_from_the_future(id, now) or @keeps_ad(old self, id)
   }
 
   claim if result {

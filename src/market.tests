@@ -85,6 +85,52 @@ test "a kind's peers follow the model's, in order of arrival whatever their date
   expect peer_ids(market, generator("bola", 90), :kind) == ["s0", "s5", "s4", "s2", "s1"]
 }
 
+// ## A dealer's older ads
+
+fn dealers(id: Str, condition: Condition = :used) -> Ad {
+  Ad { ..generator("dealer", 100, condition, "kano"), id }
+}
+
+test "an older ad takes its own place in the order if the latest can't count" {
+  var market = market_of([generator("ade", 100), dealers("first"), dealers("second")])
+  _ = market.post(on_monday(generator("chidi", 100)))
+  (posted, judged) = each((monday - 336h, "new"), (monday + 25h, "new"), (monday, "latest"))
+  _ = market.post(Listing { ad: dealers("latest"), posted })
+
+  market.catalogue = small_kind([("firman", 1), ("honda", 1)])
+  ad = Ad { ..generator("bola", 90), id: judged, model: each("firman", "honda") }
+  expect peer_ids(market, ad, :kind) == ["chidi", "second", "ade"]
+}
+
+test "as a dealer's ads are sold or moved, the latest that's left counts" {
+  ids = ["a", "b", "c", "d"]
+  var market = market_of(ids.map(id => dealers(id)) + [dealers("new", :new)])
+  ad = generator("bola", 90)
+  market.remove("c")
+  expect peer_ids(market, ad, :country) == ["d"]
+  _ = market.post(on_monday(dealers("d", :new)))
+  expect peer_ids(market, ad, :country) == ["b"]
+  market.remove("b")
+  expect peer_ids(market, ad, :country) == ["a"]
+  market.remove("a")
+  expect peer_ids(market, ad, :country) == []
+}
+
+test "ads that an older broker didn't mark count the same, and their seller's next marks them" {
+  ids = ["a", "b", "c"]
+  var market = market_of(ids.map(id => dealers(id)))
+  for id in ids {
+    expect market.entries.update(id, entry => { entry.is_superseded = false })
+  }
+
+  expect peer_ids(market, generator("bola", 90), :country) == ["c"]
+
+  _ = market.post(on_monday(dealers("d")))
+  expect ids.all(id => market.entries.get(id)?.is_superseded == true)
+  market.remove("d")
+  expect peer_ids(market, generator("bola", 90), :country) == ["c"]
+}
+
 // ## Judging
 
 fn sellers(count: Size, price: ads.Naira, condition: Condition, city: Str) -> List<Ad> {

@@ -18,6 +18,7 @@ pub spec fn Market.is_valid(self) -> Bool {
     and @has_no_stale_bargain()
     and @has_kind_numbers()
     and @has_kind_bargains()
+    and @has_latest_ads()
 }
 
 spec fn Market.has_numbered_ads(self) -> Bool {
@@ -69,6 +70,31 @@ spec fn Market.has_kind_bargains(self) -> Bool {
         and entry.in_kind == key
     }
   }
+}
+
+// A walk that skips the superseded ads still meets each seller.
+spec fn Market.has_latest_ads(self) -> Bool {
+  every id: Id {
+    if @entries.row(id) is some(entry) and entry.is_superseded {
+      any other: Id {
+        @entries.row(other) is some(latest) and latest.stands_for(entry)
+      }
+    }
+  }
+}
+
+spec fn Entry.stands_for(self, older: Entry) -> Bool {
+  not @is_superseded and older.is_superseded and is_same_stock(@listing.ad, older.listing.ad)
+}
+
+spec fn is_same_stock(ad: Ad, other: Ad) -> Bool {
+  ad.seller == other.seller and ad.model == other.model and ad.condition == other.condition
+}
+
+// Whether an ad is listed, dated and numbered as it was, or is still not listed.
+spec fn Market.keeps_ad(self, before: Market, id: Id) -> Bool {
+  was = before.entries.row(id) else return @entries.row(id) is none
+  @entries.row(id) is some(entry) and entry == Entry { ..was, is_superseded: entry.is_superseded }
 }
 
 pub proof fn new_market_is_valid() { claim Market {}.is_valid() }

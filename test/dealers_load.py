@@ -1,5 +1,7 @@
 #!/usr/bin/env python3
 """Loads a kind that only eight dealers stock, so that every ad widens as far as it can."""
+import json
+
 from harness import Client, broker, cpu_time, feed
 
 with broker() as process:
@@ -15,5 +17,6 @@ with broker() as process:
     assert buyer.ask("SUB m1 * * 20") == "OK 1 640"
     assert site.ask("AD x1 bola m0 used lagos 200000") == "OK unranked"
     assert site.ask("AD x2 chidi m1 used lagos 150000") == "OK rank 1 of 10 kind"
-    group = [peer["ad"]["id"] for peer in buyer.next_match()["group"]]
+    match = json.loads(buyer.lines.readline().removeprefix("MATCH "))
+    group = [peer["ad"]["id"] for peer in match["group"]]
     assert group == [f"d{d}-1-79" for d in reversed(range(8))] + ["x1"], group
