@@ -42,7 +42,7 @@ Nobody else sells that Honda, so it's ranked among the ten Firmans, each at doub
 ### In production
 There's no TLS, so keep the feed on a private network or behind a TLS proxy. Recent ads are held in memory and saved in the data folder. In one run, 200,000 ads posted within a minute took 490 MB, or 540 MB with every model in a kind. Connections may take half of the memory limit (`STET_MEMORY`), so keep the ads within the other half.
 
-Writes take turns. An ad steps over its peers' older ads in its own city, but in any wider scope it only looks at each seller's latest ad for each model. So 32,000 ads from 8 dealers in a kind of 50 models load in about 20 s, which is under twice the time with no kind. Ads that an older broker saved are still stepped over, until their seller next posts for that model and condition.
+Writes take turns. An ad steps over its peers' older ads in its own city, but in any wider scope it only looks at each seller's latest ad for each model. So 32,000 ads from 8 dealers in a kind of 50 models load in about 20 s, or twice the time with no kind. Ads that an older broker saved are still stepped over, until their seller next posts for that model and condition.
 
 An older broker's data folder opens as it is, but that broker may then refuse it. So copy the folder first if you might go back.
 

@@ -4,14 +4,29 @@ import json
 
 from harness import Client, broker, cpu_time, feed
 
+
+def load(process, site, prefix, models, i):
+    """Posts one more ad from each dealer for each model, and returns the processor time taken."""
+    before = cpu_time(process)
+    replies = site.ask_all([
+        f"AD {prefix}d{d}-{m}-{i} d{d} {prefix}m{m} used lagos 200000"
+        for m in range(models) for d in range(8)
+    ])
+    assert set(replies) == {"OK unranked"}
+    return cpu_time(process) - before
+
+
 with broker() as process:
     site = feed()
     assert set(site.ask_all([f"KIND k m{m} 100" for m in range(50)])) == {"OK"}
+
+    # A fifth as many ads in no kind show how fast the machine is meanwhile.
+    in_kind = in_none = 0
     for i in range(80):
-        ads = [f"AD d{d}-{m}-{i} d{d} m{m} used lagos 200000" for m in range(50) for d in range(8)]
-        assert set(site.ask_all(ads)) == {"OK unranked"}
-        assert cpu_time(process) < 60, f"only {400 * (i + 1)} ads were loaded in a minute"
-    print(f"32000 ads: {cpu_time(process):.2f} s")
+        in_kind += load(process, site, "", 50, i)
+        in_none += 5 * load(process, site, "plain-", 10, i)
+        assert in_kind < 4 * in_none + 5, f"{400 * (i + 1)} ads took {in_kind:.0f} s"
+    print(f"32000 ads: {in_kind:.2f} s in a kind, and {in_none:.2f} s in none")
 
     buyer = Client()
     assert buyer.ask("SUB m1 * * 20") == "OK 1 640"
