@@ -645,6 +645,56 @@ test "when a market crashes, its low prices count once they're the majority" {
   })
 }
 
+test "a token price that leaves a model with too few sellers widens the group to its kind" {
+  with_broker(() => {
+    sign_in("feed")
+    put_in_kind("k", [("c", 100), ("c2", 100)])
+    sellers_offer(1, 20, "c2", "used", 200_000)
+    sellers_offer(21, 28, "c", "used", 200_000)
+    sellers_offer(29, 29, "c", "used", 1_000)
+    (reply, found) = post_bargain("t3", "c", 150_000)
+    expect reply == "OK rank 1 of 29 kind"
+    expect peer_ids(found) == ad_ids(21, 28, "c") + ad_ids(1, 20, "c2")
+  })
+}
+
+test "a token price among new items brings in tokunbo ones, and no more than it needs to" {
+  with_broker(() => {
+    sign_in("feed")
+    sellers_ask(1, 20, "d", "used", 200_000)
+    sellers_ask(21, 23, "d", "tokunbo", 350_000)
+    sellers_ask(24, 31, "d", "new", 500_000)
+    sellers_ask(32, 32, "d", "new", 1_000)
+    expect send("buyer", "SUB d * * 50") == "OK 1 32"
+    expect send("feed", "AD t4 bola d new lagos 400000") == "OK rank 4 of 12 same_or_worse"
+    expect peer_ids(receive_one("buyer")) == ad_ids(24, 31, "new") + ad_ids(21, 23, "tokunbo")
+  })
+}
+
+test "a token price among tokunbo items brings in used ones" {
+  with_broker(() => {
+    sign_in("feed")
+    sellers_ask(1, 4, "e", "used", 200_000)
+    sellers_ask(5, 7, "e", "tokunbo", 350_000)
+    sellers_ask(8, 8, "e", "tokunbo", 1_000)
+    sellers_ask(9, 13, "e", "new", 500_000)
+    expect send("feed", "AD t5 bola e new lagos 300000") == "OK rank 5 of 13 same_or_worse"
+
+    for id in ad_ids(5, 8, "tokunbo") { expect send("feed", "REMOVE {id}") == "OK" }
+    expect send("feed", "AD t5 bola e new lagos 301000") == "OK rank 5 of 10 same_or_worse"
+  })
+}
+
+test "a token price never brings in a better condition" {
+  with_broker(() => {
+    sign_in("feed")
+    sellers_ask(1, 20, "f", "new", 500_000)
+    sellers_ask(21, 28, "f", "used", 200_000)
+    sellers_ask(29, 29, "f", "used", 1_000)
+    expect send("feed", "AD t6 bola f used lagos 150000") == "OK unranked"
+  })
+}
+
 // ## Older data
 
 // A broker with the layout in saved/0002 wrote this data folder, as a scene began.
