@@ -294,10 +294,13 @@ fn Market.judge(self, ad: Ad, now: Moment) -> Verdict? {
     }
 
     @gather(edit group)
-    proof if @has_latest_ads() and group.peers.size < 9 { too_few_sellers(self, group) }
+    proof if @has_latest_ads() {
+      if group.peers.size < 9 { no_more_sellers(self, group, 9) }
+      if group.peers.size < 17 { no_more_sellers(self, group, 17) }
+    }
+
     if group.peers.size >= verdicts.min_peers {
       left = group.without_token_prices()
-      proof if @has_latest_ads() { no_needless_condition(self, group) }
       verdict = verdicts.judge(left)
 
       // Token prices may leave too few. A city can then draw on the country, but with nine sellers

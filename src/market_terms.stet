@@ -136,19 +136,13 @@ pub spec fn Market.lists(self, listing: Listing) -> Bool {
   @entries.row(listing.ad.id) is some(entry) and entry.listing == listing
 }
 
-// Whether nine different sellers have ads that this one may be compared with.
-spec fn Market.has_nine_sellers(self, ad: Ad, scope: Scope, now: Moment) -> Bool {
-  any rivals: List<Listing> { @are_nine_sellers(rivals, ad, scope, now) }
+// Whether this many different sellers have ads that this one may be compared with.
+spec fn Market.has_sellers(self, count: Int, ad: Ad, scope: Scope, now: Moment) -> Bool {
+  any rivals: List<Listing> { rivals.size >= count and @are_rivals(rivals, ad, scope, now) }
 }
 
-spec fn Market.are_nine_sellers(
-  self,
-  rivals: [Listing],
-  ad: Ad,
-  scope: Scope,
-  now: Moment,
-) -> Bool {
-  rivals.size >= 9 and rivals.all_distinct(rival => rival.ad.seller) and every rival in rivals {
+spec fn Market.are_rivals(self, rivals: [Listing], ad: Ad, scope: Scope, now: Moment) -> Bool {
+  rivals.all_distinct(rival => rival.ad.seller) and every rival in rivals {
     @lists(rival) and groups.is_eligible(ad, scope, now, rival, @catalogue)
   }
 }
@@ -205,22 +199,17 @@ spec fn has_fair_amounts(group: Group, catalogue: Catalogue) -> Bool {
   every peer in group.peers { peer.counts_fairly(group.ad, catalogue) }
 }
 
-// An ad is ranked among what's left of its gathered group. It's unranked only if no scope has nine
-// sellers, or if token prices leave too few in a scope that's wider than its city.
+// An ad is ranked among what's left of its gathered group, in the narrowest scope that has nine
+// sellers left. It's unranked only if none has.
 spec fn Market.is_judged(self, ad: Ad, now: Moment, outcome: Verdict?) -> Bool {
   verdict = outcome
-    else return not @has_nine_sellers(ad, :same_or_worse, now) or any gathered: Group {
-      @is_group_for(ad, now, gathered)
-        and @is_narrowest(ad, gathered.scope, now)
-        and gathered.scope is not :city
-        and leaves_too_few(gathered)
-    }
+    else return @is_narrowest(ad, :same_or_worse, now) and @has_too_few(ad, :same_or_worse, now)
 
-  any gathered: Group {
-    @is_group_for(ad, now, gathered)
-      and @is_narrowest(ad, gathered.scope, now)
-      and verdict.group.is_left_of(gathered)
-  }
+  @is_narrowest(ad, verdict.group.scope, now)
+    and (every peer in verdict.group.peers { @needs_to_reach(ad, peer.ad, now) })
+    and any gathered: Group {
+      @is_group_for(ad, now, gathered) and verdict.group.is_left_of(gathered)
+    }
 }
 
 // Whether this may be an ad's group as it's gathered, with any token prices still in it.
@@ -232,57 +221,56 @@ spec fn Market.is_group_for(self, ad: Ad, now: Moment, group: Group) -> Bool {
     and @lists_peers(group)
     and has_current_prices(group)
     and has_fair_amounts(group, @catalogue)
-    and (every peer in group.peers {
-      peer.ad.model == ad.model or not @has_nine_sellers(ad, :country, now)
+}
+
+// Whether a scope has fewer than nine sellers left once its token prices are out. Whatever they
+// ask, 17 sellers are enough.
+spec fn Market.has_too_few(self, ad: Ad, scope: Scope, now: Moment) -> Bool {
+  not @has_sellers(17, ad, scope, now)
+    and (not @has_sellers(9, ad, scope, now) or any gathered: Group {
+      gathered.scope == scope and @is_group_for(ad, now, gathered) and leaves_too_few(gathered)
     })
-    and every peer in group.peers { not @has_nine_better(ad, peer.ad.condition, now) }
 }
 
 spec fn leaves_too_few(gathered: Group) -> Bool {
   any left: Group { left.is_left_of(gathered) and left.peers.size < 9 }
 }
 
-// Whether there are nine sellers to compare an ad with, without going down to this condition.
-spec fn Market.has_nine_better(self, ad: Ad, than: Condition, now: Moment) -> Bool {
-  any rivals: List<Listing> {
-    @are_nine_sellers(rivals, ad, :same_or_worse, now)
-      and every rival in rivals { rival.ad.condition.grade > than.grade }
-  }
+// Another model or a worse condition only counts if the closer sellers are too few.
+spec fn Market.needs_to_reach(self, ad: Ad, peer: Ad, now: Moment) -> Bool {
+  (peer.model == ad.model or @has_too_few(ad, :country, now))
+    and (peer.condition == ad.condition or @has_too_few(ad, :kind, now))
+    and if ad.condition is :new and peer.condition is :used {
+      @has_too_few(ad, :down_to_tokunbo, now)
+    }
 }
 
-// Each narrower scope has too few sellers, except that token prices may have thinned the city.
+// Each narrower scope has too few sellers left.
 spec fn Market.is_narrowest(self, ad: Ad, scope: Scope, now: Moment) -> Bool {
-  leaves_city = not @has_nine_sellers(ad, :city, now)
-  leaves_model = leaves_city and not @has_nine_sellers(ad, :country, now)
-  leaves_condition = leaves_model and not @has_nine_sellers(ad, :kind, now)
+  leaves_city = @has_too_few(ad, :city, now)
+  leaves_model = leaves_city and @has_too_few(ad, :country, now)
+  leaves_condition = leaves_model and @has_too_few(ad, :kind, now)
   match scope {
     :city => true
-    :country => leaves_city or any city: Group {
-      city.scope is :city and @is_group_for(ad, now, city) and leaves_too_few(city)
-    }
+    :country => leaves_city
     :kind => leaves_model
     :down_to_tokunbo => leaves_condition
-    :same_or_worse => leaves_condition and not @has_nine_sellers(ad, :down_to_tokunbo, now)
+    :same_or_worse =>
+      leaves_condition and (ad.condition is not :new or @has_too_few(ad, :down_to_tokunbo, now))
   }
 }
 
-proof fn too_few_sellers(market: Market, group: Group) {
-  require market.is_gathered(group), group.peers.size < 9
-  claim not market.has_nine_sellers(group.ad, group.scope, group.now)
+// A group that isn't full has every seller in its scope.
+proof fn no_more_sellers(market: Market, group: Group, count: Int) {
+  require market.is_gathered(group), group.peers.size < count <= 29
+  claim not market.has_sellers(count, group.ad, group.scope, group.now)
 
   prove every rivals: List<Listing> {
-    not market.are_nine_sellers(rivals, group.ad, group.scope, group.now)
+    rivals.size < count or not market.are_rivals(rivals, group.ad, group.scope, group.now)
   } by {
-    if market.are_nine_sellers(rivals, group.ad, group.scope, group.now) {
+    if market.are_rivals(rivals, group.ad, group.scope, group.now) {
       pigeonhole(rivals, rival => rival.ad.seller, group.peers.map(peer => peer.ad.seller))
     }
-  }
-}
-
-proof fn no_needless_condition(market: Market, group: Group) {
-  require market.is_narrowest(group.ad, group.scope, group.now)
-  claim every peer in group.peers {
-    not market.has_nine_better(group.ad, peer.ad.condition, group.now)
   }
 }
 

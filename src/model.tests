@@ -74,7 +74,6 @@ fn Model.group(edit self, ad: Ad, now: Moment) -> (Text, List<Peer>)? {
       }
 
       if left.size >= 9 { return (scope, left) }
-      if scope != "city" { return none }
     }
   }
 
