@@ -1,7 +1,7 @@
 # Notes
 
 ## Open questions
-**If leaving out token prices leaves fewer than 9 sellers, how far should the group widen?** The ticket doesn't say, and rule 4 forbids ranking among so few. For now a city's group widens to the country, and an ad in any wider scope is unranked. Going on would reach another model or a worse condition though nine closer sellers have ads, against rules 8 and 10. The cost is that eight real sellers and one token price in the whole country leave an ad unranked, where the eight alone would have let it widen. If a seller with a token price shouldn't count toward "too few" in those two rules, every scope can widen as the city does.
+None.
 
 The owner has settled the 14 days, the 9 to 29 sellers, half as the line for a caution, the site vouching for sellers and worths, no versions on requests, no account or rate for buyers, restoring older data, and that a bargain which an older broker judged by future prices is still sent. README.md gives each under "Settled limits".
 
@@ -13,12 +13,13 @@ The owner has settled the 14 days, the 9 to 29 sellers, half as the line for a c
 5. Nothing looks cheap because it was compared with old prices or a better condition.
 6. If a price is under half the median of the group that I'm sent, or of any condition in it, it comes with a caution.
 7. I'm sent the bargains that I subscribed to, once for each subscription, and no others, even if I resume or models change kind.
-8. A new item is compared with used ones only when new and tokunbo sellers together are too few.
+8. A new item is compared with used ones only when too few new and tokunbo sellers are left once token prices are out.
 9. No price counts in a new group if it's 14 days old, or dated more than a day ahead.
-10. An ad is compared with another model only within its kind, only at the amount that their worths give, and only if its own model has too few sellers in its condition.
+10. An ad is compared with another model only within its kind, only at the amount that their worths give, and only if its own model has too few sellers left in its condition once token prices are out.
 11. A model's or a kind's numbers never go back, even if the kind is emptied.
 12. No newly judged ad is ranked against a token price, which is an amount under a tenth of its gathered group's median, and no other gathered peer is left out.
 13. Buyers who wait for other models or kinds never stall a connected feed.
+14. An ad is ranked in the narrowest scope that has nine sellers left, and is unranked only if none has.
 
 ## Other rules
 - An ad is judged once, when it arrives. Later prices, kinds and worths don't make it a bargain or take that back, and an unranked ad isn't judged again when peers turn up.
@@ -28,7 +29,7 @@ The owner has settled the 14 days, the 9 to 29 sellers, half as the line for a c
 - Ads that a broker without kinds saved count as earlier than all others. Each model's keep their order of arrival, and between models they go by date.
 - An edit or a new id can alert buyers again, even if it's the same item at a higher price.
 - Unranked, cautioned and token prices are gathered for later groups, or the broker could never learn that a market has crashed. A removed ad isn't, and its seller's previous ad counts in its place.
-- A city's group that widens because of its token prices takes them along, and the line is drawn afresh for the country's group. So such a seller's ad in another city doesn't count instead, and a price that was a token in the city may count in the country.
+- A group that widens takes its token prices along, so such a seller's ad in another city, model or condition doesn't count instead.
 - A bargain that an older broker kept has the number, group and rank that it was given, and a caution if today's rule gives it one.
 - A match that's been sent isn't recalled, and a kept bargain's group still shows peers that have since been removed.
 - A group isn't widened to suit a small percent. The cheapest 5% takes a group of at least 19.

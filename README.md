@@ -47,7 +47,7 @@ Writes take turns. An ad steps over its peers' older ads in its own city, but in
 An older broker's data folder opens as it is, but that broker may then refuse it. So copy the folder first if you might go back.
 
 ## How an ad is judged
-Its **group** is one ad from each of up to 29 other sellers, from the last 14 days. It's **gathered** from the first **scope** below. While it has fewer than 9 sellers, the next scope adds to it. Each adds its latest arrivals first, whatever their model. If it still has too few after the last, the ad is unranked and nobody is sent it.
+Its **group** is one ad from each of up to 29 other sellers, from the last 14 days. It's **gathered** from the first **scope** below. While fewer than 9 sellers would be left without its token prices, the next scope adds to it. Each adds its latest arrivals first, whatever their model. If too few are still left after the last, the ad is unranked and nobody is sent it.
 
 | Scope | Model | Condition | Place |
 |-|-|-|-|
@@ -69,7 +69,7 @@ Only the group's prices can raise a caution. So if nine sellers ask little for a
 Some sellers type 1,000 naira to mean "call for price". So each peer with a **token price** is left out of a gathered group. That's an amount under a tenth of the gathered group's median, and exactly a tenth stays. A peer of another model goes by what it counts as. The match shows only the peers that are left, and the rank, `out_of`, the median and the caution all go by those.
 - The line is drawn once for a gathered group. The new median doesn't leave out any more.
 - The seller's older ad doesn't count in the token price's place, and a group of 29 isn't topped up again.
-- If fewer than 9 are left in the `city` scope, the gathered group widens to the `country`, and the line is drawn for that group. If fewer than 9 are left in any other scope, the ad is unranked. NOTES.md has an open question about that.
+- If fewer than 9 are left, the gathered group widens to the next scope. It takes its token prices along, and the line is drawn afresh for the wider group.
 - An ad with a token price is itself taken, numbered, judged and sent like any other. It's still gathered for later groups, so if the market really crashes, the low prices count once they're the majority.
 - A bargain that an older broker kept still has any token prices in its group.
 
@@ -118,12 +118,11 @@ Here an ad is **recent** if it's under 14 days old and dated at most a day ahead
 
 **Posting**
 - An ad is taken, unless it repeats a recent ad or its seller already has 200 other recent ads for that model. A repeat or a refusal changes nothing.
-- Its group is gathered in the narrowest scope that has nine eligible sellers, or in the country if token prices leave the city with fewer.
+- It's ranked in the narrowest scope that has nine eligible sellers left once token prices are out, and is unranked only if none has. Whatever they ask, 17 eligible sellers in a scope are enough.
 - The gathered group has every eligible seller in that scope, or else 29 of them. Its ads are all recent, and none has been removed or replaced by an edit.
 - The ad is ranked among exactly the gathered peers who ask at least a tenth of the gathered median. At least half of them stay, and all do if none asks over ten times what another does.
-- It's unranked only if no scope has nine eligible sellers, or if token prices leave fewer than nine in a scope that's wider than its city.
-- It's compared with another model only if the catalogue then has both in one kind, only at the amount that their worths give, and only if its own model has fewer than nine eligible sellers in its condition.
-- A new item is compared with used ones only if there are fewer than nine new and tokunbo sellers together.
+- It's compared with another model only if the catalogue then has both in one kind, only at the amount that their worths give, and only if its own model has fewer than nine sellers left in its condition.
+- A new item is compared with used ones only if fewer than nine new and tokunbo sellers are left together.
 - It takes the next number of its model and of the kind that its model is then in, and of no other.
 - It's kept as a bargain, under just those numbers, exactly when it's in the cheapest 50%.
 - An edit or a removal takes away that ad's old bargain, and no other ad or bargain.
@@ -164,7 +163,7 @@ Names, ids, prices and percents are checked as a line is parsed. A saved bargain
 
 ## What's only tested
 - Which ads are gathered: the latest 29 sellers, each by their latest ad, with a narrower scope's peers kept when it widens. So it's also only tested that no older ad or further seller takes a token price's place. The tests compare the broker with a plain model over random histories, which include changing kinds, token prices, and buyers who read slowly and resume.
-- That leaving out token prices takes no caution away from an ad that's still ranked in the same scope. If they make a city's group widen, the caution goes by the country's group, and may be lost.
+- That leaving out token prices takes no caution away from an ad that's still ranked in the same scope. If they make a group widen, the caution goes by the wider group, and may be lost.
 - That a connection wakes when there's a bargain, labels it with the right subscription, remembers what it has already sent, and uses the right time. The tests have racing feeds, buyers who come and go, and one who's cut off for reading nothing.
 - That a change wakes only the buyers whose model or kind has a new ad, so that 5,000 others cost an ad next to nothing.
 - That dealers' older ads don't make an ad slower to judge within its kind.

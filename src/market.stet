@@ -281,14 +281,14 @@ fn fill<K: store.SavedKey>(
   }
 }
 
-// Judges an ad in the narrowest scope that has enough sellers, whether or not a wider one would
-// flatter it.
+// Judges an ad in the narrowest scope that has enough sellers left, whether or not a wider one
+// would flatter it.
 fn Market.judge(self, ad: Ad, now: Moment) -> Verdict? {
   claim if @has_latest_ads() { @is_judged(ad, now, result) }
 
   var group = Group(ad, now)
   loop {
-    // Each scope that has been left behind had too few sellers.
+    // Each scope that has been left behind had too few.
     invariant if @has_latest_ads() {
       @is_narrowest(ad, group.scope, now) and @has_narrower_scopes(group)
     }
@@ -300,14 +300,11 @@ fn Market.judge(self, ad: Ad, now: Moment) -> Verdict? {
     }
 
     if group.peers.size >= verdicts.min_peers {
-      left = group.without_token_prices()
-      verdict = verdicts.judge(left)
-
-      // Token prices may leave too few. A city can then draw on the country, but with nine sellers
-      // gathered, no group may go on to another model or a worse condition.
-      if verdict is not none or group.scope is not :city { return verdict }
+      verdict = verdicts.judge(group.without_token_prices())
+      if verdict is not none { return verdict }
     }
 
+    // Any token prices go along, and the wider group draws its own line.
     if not group.widen() { return none }
   }
 }

@@ -217,18 +217,18 @@ test "the country's group draws its own line, whether that's higher or lower tha
   }
 }
 
-test "token prices don't bring in another model or a worse condition" {
-  wider = each(
-    sellers(20, 200, :new, "kano").map(ad => Ad { ..ad, model: "honda" }),
-    sellers(20, 200, :tokunbo, "kano"),
-    sellers(20, 200, :used, "kano"),
+test "a token price brings in another model or a worse condition, as if it weren't there" {
+  (wider, scope) = each(
+    (sellers(20, 200, :new, "kano").map(ad => Ad { ..ad, model: "honda" }), Scope.kind),
+    (sellers(20, 200, :tokunbo, "kano"), Scope.down_to_tokunbo),
+    (sellers(20, 200, :used, "kano"), Scope.same_or_worse),
   )
   var market = market_of(wider + sellers(8, 200, :new, "lagos") + [generator("token", 1, :new)])
   market.catalogue = small_kind([("firman", 1), ("honda", 1)])
-  expect standing(market, generator("bola", 150, :new)) is none
+  expect standing(market, generator("bola", 150, :new)) == (scope, 1, 29)
 
   market.remove("token")
-  expect standing(market, generator("bola", 150, :new)) is not none
+  expect standing(market, generator("bola", 150, :new)) == (scope, 1, 29)
 }
 
 // ## Posting
