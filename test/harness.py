@@ -97,6 +97,11 @@ def cpu_time(process):
     return (int(user) + int(system)) / os.sysconf("SC_CLK_TCK")
 
 
+def memory_used(process):
+    with open(f"/proc/{process.pid}/statm") as statm:
+        return int(statm.read().split()[1]) * resource.getpagesize()
+
+
 def post_together(ads, feeds=16):
     with ThreadPoolExecutor(feeds) as pool:
         shares = pool.map(lambda i: feed().ask_all(ads[i::feeds]), range(feeds))
