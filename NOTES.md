@@ -18,7 +18,7 @@ The owner has settled the 14 days, the 9 to 29 sellers, half as the line for a c
 10. An ad is compared with another model only within its kind, only at the amount that their worths give, and only if its own model has too few sellers left in its condition once token prices are out.
 11. A model's or a kind's numbers never go back, even if the kind is emptied.
 12. No newly judged ad is ranked against a token price, which is an amount under a tenth of its gathered group's median, and no other gathered peer is left out.
-13. Buyers who wait for other models or kinds never stall a connected feed.
+13. Buyers who wait for other things, or who read nothing, never stall or cut off a connected feed. While the ads are within half of the memory, no such buyer is cut off before their minute is up.
 14. An ad is ranked in the narrowest scope that has nine sellers left, and is unranked only if none has.
 
 ## Other rules

@@ -40,7 +40,9 @@ Nobody else sells that Honda, so it's ranked among the ten Firmans, each at doub
       "group":[{"ad":{"id":"a10",…,"price":185000},"posted":"…","counts_as":370000},…]}
 
 ### In production
-There's no TLS, so keep the feed on a private network or behind a TLS proxy. Recent ads are held in memory and saved in the data folder. In one run, 200,000 ads posted within a minute took 490 MB, or 540 MB with every model in a kind. Connections may take half of the memory limit (`STET_MEMORY`), so keep the ads within the other half.
+There's no TLS, so keep the feed on a private network or behind a TLS proxy. Recent ads are held in memory and saved in the data folder. In one run, 200,000 ads posted within a minute took 490 MB, or 540 MB with every model in a kind. Keep the ads within half of the memory limit, which is `STET_MEMORY`, or else the container's or the machine's memory.
+
+**Four connections fit for every 3 MB of that limit,** counting feeds: 682 in 512 MB, and 5,461 in 4 GB. They may also take at most three quarters of the process's file descriptors. The rest get `ERR busy`. That leaves room for the ads even if every buyer stops reading.
 
 Writes take turns. An ad steps over its peers' older ads in its own city, but in any wider scope it only looks at each seller's latest ad for each model. So 32,000 ads from 8 dealers in a kind of 50 models load in about 20 s, or twice the time with no kind. Ads that an older broker saved are still stepped over, until their seller next posts for that model and condition.
 
@@ -169,7 +171,7 @@ Names, ids, prices and percents are checked as a line is parsed. A saved bargain
 - That dealers' older ads don't make an ad slower to judge within its kind.
 - That confirmed ads, edits, removals and changes of kind survive crashes, power failures and disk faults.
 - That an older broker's data opens, and its bargains keep their number, group and rank. The order of its ads in a kind's group.
-- That buyers who read nothing fit in memory, with every connection taken.
+- That buyers who read nothing cut off neither the feed nor each other, with every connection taken and the ads in half of the memory. slow/ has a larger run, which the gate leaves out.
 - That the jobs run: ads and bargains are freed when they lapse, and not before, the catalogue isn't, and those from a fast clock are gone within the hour, through restarts and disk faults.
 - That the token isn't logged or saved, and that a near guess is refused like any other.
 - That each request is read and carried out as it was sent, and what its reply says. That includes the rank and the caution in the reply to an `AD`.

@@ -26,7 +26,10 @@ pub const options: listener.Options = listener.Options {
   request_read_timeout: 30s,
   shutdown_timeout: 4s,
   files_per_connection: 0,
-  memory_per_connection: 64 << 10,
+  // A stalled buyer can hold 160 KB, in subscriptions, unread requests and one match. The listener
+  // shares half of the memory by this figure, but connections only have a quarter: the ads may take
+  // half, and writes fail at three quarters.
+  memory_per_connection: 384 << 10,
 }
 
 // What one connection has asked for so far.

@@ -132,7 +132,7 @@ def stalled_buyers_in_every_slot_fit_in_memory(subscribe, models):
     while (newcomer := Client()).ask(quiet).startswith("OK "):
         assert newcomer.ask_all([quiet] * 48)[-1] == "OK 49 400"
         buyers.append(newcomer)
-    assert len(buyers) > 400
+    assert len(buyers) > 80
 
     # Each asks for the longest matches, with more requests behind that one, and reads nothing.
     hangups = select.poll()

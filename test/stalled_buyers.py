@@ -40,6 +40,7 @@ def nobody_is_cut_off(process, rng):
         assert newcomer.ask_all(quiet[1:])[-1] == "OK 49 0"
         buyers.append(newcomer)
     assert reply == "ERR busy", reply
+    assert 1 + len(buyers) == MEGABYTES * 4 // 3, "README.md says how many connections fit"
 
     # They stall on different matches, with long or short requests before and behind.
     hangups, line = select.poll(), "UNSUB 99".ljust(rng.choice([8, 1_024])) + "\n"
