@@ -1035,6 +1035,51 @@ test "a shutdown doesn't wait for an idle client" {
   })
 }
 
+// ## Closing the sending side
+
+// Sends some text on a new connection, and closes its sending side.
+fn send_and_close(text: Str) -> net.Conn {
+  socket = net.connect("127.0.0.1", scenarios.port)
+  expect Net.write(socket, text) is :sent
+  Net.shutdown(socket)
+  socket
+}
+
+// Returns the lines up to the end of a connection, or none if it's reset or stays open.
+fn read_to_end(socket: net.Conn) -> List<Text>? {
+  var bytes = List<u8>()
+  loop {
+    match tasks.limit_waits(10s, () => Net.read(socket, edit bytes, 64 << 10)) {
+      :ok(_) => {}
+      :closed => return bytes.utf8_lossy().lines().map(line => copy line)
+      else => return none
+    }
+  }
+}
+
+// Each of these ads undercuts the last.
+fn post_falling_prices(model: Str, first: Int, count: Size) {
+  ads = List.filled_by(count, i => {
+    "AD {model}{first + i} {model}{first + i} {model} used lagos {900_000 - first - i}"
+  })
+
+  for batch in ads.chunks(100) { _ = send_all("feed", batch) }
+}
+
+test "a buyer who closes their sending side gets their whole backlog, and then the end" {
+  set_time_limit(120s)
+  with_broker(() => {
+    sign_in("feed")
+    post_falling_prices("k", 0, 2_009)
+    lines = read_to_end(send_and_close("SUB k * * 50 0\n")) else panic("expected a clean end")
+    expect lines[0] == "OK 1 0" and lines.size == 2_001
+    expect parse_matches(lines[1..].map(line => line[..])).map(found => Int(found.number))
+      == List.filled_by(2_000, i => 10 + i)
+
+    expect read_to_end(send_and_close("SUB k * * 50\n")) == ["OK 1 2009"]
+  })
+}
+
 // ## Races and failures
 
 test "when ads arrive at once, each is ranked against all those before it" {
