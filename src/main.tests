@@ -1080,6 +1080,77 @@ test "a buyer who closes their sending side gets their whole backlog, and then t
   })
 }
 
+type Backlog = Int where 0 <= it <= 40
+type Follows = model | other_model | kind | unstocked_model
+data Ask { follows: Follows, is_picky: Bool, after: Backlog? }
+type Asks = List<Ask> where it.size <= 4
+
+fn Ask.line(self) -> Text {
+  topic = match @follows {
+    :model => "SUB a"
+    :other_model => "SUB b"
+    :kind => "SUBKIND k"
+    :unstocked_model => "SUB c"
+  }
+
+  after = if @after is some(number) { " {number}" } else { "" }
+  "{topic} * * {if @is_picky { 5 } else { 50 }}{after}\n"
+}
+
+// Subscriptions take turns, so only the order within each is compared.
+fn by_subscription(lines: [Text]) -> List<Text> {
+  lines.sorted_by(line => if line.starts_with("MATCH ") { line.cut(',').0 } else { "" })
+}
+
+test "closing the sending side changes nothing that a buyer is sent" (
+  extra: Backlog,
+  drawn: Asks,
+  has_partial_line: Bool,
+  is_slow: Bool,
+) {
+  set_time_limit(120s)
+  with_broker(() => {
+    sign_in("feed")
+    put_in_kind("k", [("a", 1), ("b", 1)])
+    post_falling_prices("a", 0, 30 + extra)
+    post_falling_prices("b", 100, 40 - extra)
+    asks = drawn + [Ask { follows: :kind, is_picky: false, after: 0 }]
+    requests = asks.map(ask => ask.line()).join("")
+    staying = write_bytes("staying", requests, 10s).bytes().utf8_lossy()
+
+    socket = send_and_close(requests + if has_partial_line { "UNSUB 1" } else { "" })
+    if is_slow { wait(50s) }
+    lines = read_to_end(socket) else panic("expected a clean end")
+    expect by_subscription(lines) == by_subscription(staying.lines().map(line => copy line))
+  })
+}
+
+test "new ads don't keep open a connection whose sending side is closed" {
+  with_broker(() => {
+    sign_in("feed")
+    post_falling_prices("k", 0, 100)
+    socket = send_and_close("SUB k * * 50 0\n")
+    wait(1s)
+    post_falling_prices("k", 100, 100)
+    lines = read_to_end(socket) else panic("expected a clean end")
+    numbers = parse_matches(lines[1..].map(line => line[..])).map(found => Int(found.number))
+
+    // The last turn may reach a few of the new ads.
+    expect numbers == List.filled_by(numbers.size, i => 10 + i) and 91 <= numbers.size < 91 + 16
+  })
+}
+
+test "a backlog that's cut short, by a minute of not reading or a shutdown, has no clean end" {
+  with_broker(() => {
+    sign_in("feed")
+    post_falling_prices("k", 0, 100)
+    socket = send_and_close("SUB k * * 50 0\n")
+    wait(1s)
+    if each(false, true) { send_sigterm() } else { wait(64s) }
+    expect read_to_end(socket) is none
+  })
+}
+
 // ## Races and failures
 
 test "when ads arrive at once, each is ranked against all those before it" {
