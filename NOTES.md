@@ -20,6 +20,7 @@ The owner has settled the 14 days, the 9 to 29 sellers, half as the line for a c
 12. No newly judged ad is ranked against a token price, which is an amount under a tenth of its gathered group's median, and no other gathered peer is left out.
 13. Buyers who wait for other things, or who read nothing, never stall or cut off a connected feed. While the ads are within half of the memory, no such buyer is cut off before their minute is up.
 14. An ad is ranked in the narrowest scope that has nine sellers left, and is unranked only if none has.
+15. Closing my sending side loses me no bargain that was waiting.
 
 ## Other rules
 - An ad is judged once, when it arrives. Later prices, kinds and worths don't make it a bargain or take that back, and an unranked ad isn't judged again when peers turn up.
@@ -35,6 +36,6 @@ The owner has settled the 14 days, the 9 to 29 sellers, half as the line for a c
 - A group isn't widened to suit a small percent. The cheapest 5% takes a group of at least 19.
 - A seller may have 200 recent ads for each model, and a connection 50 subscriptions. An edit that would pass the quota is refused, and the ad stays as it was. A line may have 1,024 bytes.
 - A connection that is neither a feed nor subscribed is closed after 5 silent minutes. One that reads nothing for a minute while output is waiting is closed too.
-- A client that closes just its sending side has ended its connection, even if it hasn't caught up.
+- A client that has closed its sending side may also get a few bargains that arrive while it's sent its backlog. If a shutdown or a minute of not reading cuts that short, the connection is reset.
 - When memory is nearly full, an `AD` or a `KIND` that adds data gets `ERR down`. Removals still work.
 - A public address may try 30 wrong tokens, and then one every 2 seconds. Beyond that it gets `ERR busy`, unless the token that it tries has 16 bytes or more.

@@ -102,6 +102,7 @@ A request is a line of words, and gets one line back, in order. Matches come bet
 - An ad belongs to the kind, if any, that its model was in when it arrived or was last edited. It takes that kind's next number as well as its model's.
 - In `SUB` and `SUBKIND`, the percent is 5 to 50, and the condition and the city may be `*`. They choose which ads you get, and not what those are compared with.
 - Subscriptions end with their connection. To carry on, pass the last number that the subscription gave you as `after`, or 0 for all that's kept. If a connection is cut partway through a line, ignore that line. A bargain is kept for a day, unless its ad is edited or removed.
+- A client that closes its sending side, as `nc -N` does, first gets all that its subscriptions had waiting. The connection then closes, without waiting for new ads. One that reads nothing for a minute is still cut off.
 - An `AD` with a known id is an edit, and is judged afresh. If nothing differs it's a repeat, which changes nothing. A write is on disk before its `OK`, so after a lost connection, resend those that got no reply. If several of them are for one id, or one model's kind, resend only the last, or buyers may be alerted to the earlier ones again.
 
 A refusal is `ERR` and a word: `arguments` for the wrong number of them, the name of a bad argument such as `price`, or `quota`. These also close the connection: `unknown` (no such command), `too_long`, `denied` (no valid token), `busy` (try later) and `down` (a write may not have been saved).
@@ -169,6 +170,7 @@ Names, ids, prices and percents are checked as a line is parsed. A saved bargain
 - That a connection wakes when there's a bargain, labels it with the right subscription, remembers what it has already sent, and uses the right time. The tests have racing feeds, buyers who come and go, and one who's cut off for reading nothing.
 - That a change wakes only the buyers whose model or kind has a new ad, so that 5,000 others cost an ad next to nothing.
 - That dealers' older ads don't make an ad slower to judge within its kind.
+- That a client who closes its sending side gets its whole backlog, and then the end.
 - That confirmed ads, edits, removals and changes of kind survive crashes, power failures and disk faults.
 - That an older broker's data opens, and its bargains keep their number, group and rank. The order of its ads in a kind's group.
 - That buyers who read nothing cut off neither the feed nor each other, with every connection taken and the ads in half of the memory. slow/ has a larger run, which the gate leaves out.

@@ -2,6 +2,7 @@
 // what's on disk.
 import error
 import net
+import tasks
 import server/auth_throttle
 import server/config
 import server/listener
@@ -60,7 +61,11 @@ pub fn handle_connection(edit connection: listener.Connection, feed_tokens: conf
   var session = Session {}
   loop {
     session.send_matches(edit connection)
-    line = session.read_line_unless_behind(edit connection) else continue
+    next = session.read_line_unless_behind(edit connection) catch :closed {
+      return session.send_backlog(edit connection)
+    }
+
+    line = next else continue
     reply = session.respond(protocol.parse(line), connection.socket, feed_tokens) catch e {
       match e {
         // The client may be guessing tokens or speaking another protocol, so read no more from it.
@@ -122,6 +127,23 @@ fn Session.send_matches(edit self, edit connection: listener.Connection) {
       bargain = subscription.advance(database.state(), Clock.now()) else continue
       send_line(edit connection, "MATCH {matches.encode(id, bargain)}")
     }
+  }
+}
+
+// A client that has closed its sending side may still be reading. This ends each subscription once
+// it has reached what's waiting now, since a busy market might never let it catch up.
+fn Session.send_backlog(edit self, edit connection: listener.Connection) {
+  claim before listener.Connection.send(_, _) { holds_nothing_back() }
+
+  ends =
+    Map.of_pairs(@subscriptions.map((id, it) => (id, database.state().last_number(it.wish.topic))))
+  loop {
+    @subscriptions.retain((id, it) => it.position < ends[id])
+    if @subscriptions.is_empty() { return }
+    @send_matches(edit connection)
+
+    // Nothing waits while bargains are passed over. A reset shows that the list is unfinished.
+    if not tasks.yield_now() { fail listener.EndReason.aborted }
   }
 }
 

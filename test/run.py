@@ -76,6 +76,20 @@ def dealers_in_every_model_of_a_kind_count_once():
     timed(step_over_all_their_ads)
 
 
+def slow_reader_who_closes_their_sending_side_gets_everything():
+    feed().ask_all([f"AD k{i} k{i} k used lagos {900_000 - i}" for i in range(2_009)])
+    buyer = Client()
+    buyer.socket.sendall(b"SUB k * * 50 0\n")
+    buyer.socket.shutdown(socket.SHUT_WR)
+    assert buyer.lines.readline() == "OK 1 0\n"
+    for number in range(10, 2_010):
+        # By the last pause, the broker has closed, and the rest is with the system.
+        if number in (10, 1_900):
+            time.sleep(3)
+        assert buyer.next_match()["number"] == number
+    assert buyer.lines.readline() == ""
+
+
 def busy_day():
     rng = random.Random(1)
     post_together([
@@ -152,6 +166,7 @@ with broker():
     timed(dealers_at_their_quota_count_once)
     timed(longest_match_reaches_every_buyer_of_a_kind)
     timed(dealers_in_every_model_of_a_kind_count_once)
+    timed(slow_reader_who_closes_their_sending_side_gets_everything)
     timed(busy_day)
     before_kill = timed(catch_up)
     assert len(before_kill) > 50
