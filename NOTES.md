@@ -3,7 +3,7 @@
 ## Open questions
 None.
 
-The owner has settled the 14 days, the 9 to 29 sellers, half as the line for a caution, the site vouching for sellers and worths, no versions on requests, no account or rate for buyers, restoring older data, and that a bargain which an older broker judged by future prices is still sent. README.md gives each under "Settled limits".
+The owner has settled the 14 days, the 9 to 29 sellers, half as the line for a caution, the site vouching for sellers and worths, no versions on requests, no account or rate for buyers, restoring older data, no widening for a small percent, alerts on any edit, huge placeholder prices, what widening does to tokens and cautions, a clock that jumps forward, and that a bargain which an older broker judged by future prices is still sent. README.md gives each under "Settled limits".
 
 ## Rules that must always hold
 1. An ad is never compared with itself, or with another ad from its own seller, of any model.
@@ -28,12 +28,11 @@ The owner has settled the 14 days, the 9 to 29 sellers, half as the line for a c
 - A repeat doesn't move an ad into the kind that its model has since joined. Only an edit does.
 - A seller who's already in a group keeps that ad when it widens, even if they have a later one for another model.
 - Ads that a broker without kinds saved count as earlier than all others. Each model's keep their order of arrival, and between models they go by date.
-- An edit or a new id can alert buyers again, even if it's the same item at a higher price.
+- A new id can alert buyers again, even if it's the same item at a higher price.
 - Unranked, cautioned and token prices are gathered for later groups, or the broker could never learn that a market has crashed. A removed ad isn't, and its seller's previous ad counts in its place.
 - A group that widens takes its token prices along, so such a seller's ad in another city, model or condition doesn't count instead.
 - A bargain that an older broker kept has the number, group and rank that it was given, and a caution if today's rule gives it one.
 - A match that's been sent isn't recalled, and a kept bargain's group still shows peers that have since been removed.
-- A group isn't widened to suit a small percent. The cheapest 5% takes a group of at least 19.
 - A seller may have 200 recent ads for each model, and a connection 50 subscriptions. An edit that would pass the quota is refused, and the ad stays as it was. A line may have 1,024 bytes.
 - A connection that is neither a feed nor subscribed is closed after 5 silent minutes. One that reads nothing for a minute while output is waiting is closed too.
 - A client that has closed its sending side may also get a few bargains that arrive while it's sent its backlog. If a shutdown or a minute of not reading cuts that short, the connection is reset.

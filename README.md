@@ -78,7 +78,7 @@ Some sellers type 1,000 naira to mean "call for price". So each peer with a **to
 ### If the clock is wrong
 An ad or a kept bargain that's dated more than 24 hours ahead of the broker's clock has lapsed, just as an old one has. Such an ad is in no new group, takes no quota, and is a new ad if it's sent again. Such a bargain isn't sent.
 
-The broker looks for them as it starts and once a second, and removes them. So by the time that it has run for an hour on that clock, they're gone for good, and don't count again when their date comes. Their numbers aren't given out again. It can't tell which clock was right, so there are two limits:
+The broker looks for them as it starts and once a second, and removes them. So by the time that it has run for an hour on that clock, they're gone for good, and don't count again when their date comes. Their numbers aren't given out again. It can't tell which clock was right, so there are two limits, besides the settled one on a clock that jumps forward:
 - A clock that was up to a day fast lets prices count for that much longer.
 - A clock that's set back by more than a day loses the ads that are then over a day ahead, even if it's soon put right. The site must send them again.
 
@@ -113,6 +113,11 @@ A refusal is `ERR` and a word: `arguments` for the wrong number of them, the nam
 - **The site vouches for its sellers.** The broker can't tell that two ids are one person.
 - **Requests carry no version.** The broker takes a resent older price, or a resent ad that has since been removed, for news, and alerts buyers again. So follow the advice on resending above.
 - **Buyers have no account or rate.** Thousands of them can take every connection, and can slow the ads if they watch the ad's own model or kind, or are catching up. Limit them at a proxy, and have the feed connect from an address that no buyer shares, or a full broker may lock it out.
+- **A group isn't widened to suit a small percent.** So a buyer of the cheapest 5% gets nothing from a group of 9 to 18.
+- **Any edit can alert buyers again,** even a price rise.
+- **A huge placeholder price counts as real.** One can put a caution on honest ads, and half a group of them push out the real prices.
+- **When a group widens, a price that was a token may count,** and a caution may be lost.
+- **A clock that jumps forward lapses ads and bargains for good,** even if it's soon put right. The site must send the ads again.
 - **A bargain that an older broker judged by future prices is still sent,** for the rest of its day.
 - **Restoring older data may give numbers out again.** The broker doesn't check for that as it starts, whether it's an old backup, a log that's cut short or an empty folder. Buyers should then resume from 0, or they may get `ERR after` or miss bargains.
 
