@@ -70,10 +70,10 @@ def dealers_in_every_model_of_a_kind_count_once():
     ])
     timed(fill_kind)
 
-    def step_over_all_their_ads():
+    def rank_among_them():
         assert site.ask(f"AD rare bola {last} used lagos 400") == "OK rank 1 of 29 kind"
 
-    timed(step_over_all_their_ads)
+    timed(rank_among_them)
 
 
 def slow_reader_who_closes_their_sending_side_gets_everything():
