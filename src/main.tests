@@ -92,6 +92,39 @@ test "only a connection that has sent the token can post" {
   })
 }
 
+test "a bad argument is refused, leftmost first, before a stranger is denied" {
+  with_broker(() => {
+    for (line, reply) in [
+      ("AD * * * broken * 0", "ERR id"),
+      ("AD a * * broken * 0", "ERR seller"),
+      ("AD a bola * broken * 0", "ERR model"),
+      ("AD a bola m broken * 0", "ERR condition"),
+      ("AD a bola m used * 0", "ERR city"),
+      ("AD a bola m used lagos 0", "ERR price"),
+    ] {
+      expect send("stranger", line) == reply
+    }
+
+    expect send_last("stranger", "AD a bola m used lagos 100") == "ERR denied"
+  })
+}
+
+test "an ad that's only spelled another way is a repeat" {
+  with_broker(() => {
+    sign_in("feed")
+    expect send("feed", "AD a bola m used lagos 100") == "OK unranked"
+    expect send("feed", "  AD\ta bola M USED Lagos 000100 \r") == "OK repeat"
+  })
+}
+
+test "a feed may sign in again, but a wrong token then closes its connection" {
+  with_broker(() => {
+    sign_in("feed")
+    sign_in("feed")
+    expect send_last("feed", "FEED wrong") == "ERR denied"
+  })
+}
+
 test "a removed ad stops counting, and only the feed can remove one" {
   with_broker(() => {
     open_market()
@@ -99,6 +132,27 @@ test "a removed ad stops counting, and only the feed can remove one" {
     for id in ["a1", "a1", "never-seen"] { expect send("feed", "REMOVE {id}") == "OK" }
     expect send("feed", "AD b bola firman used lagos 125") == "OK unranked"
     expect send("feed", "AD c chidi firman used lagos 126") == "OK rank 3 of 10 city"
+  })
+}
+
+test "a dealer counts by their latest ad, through a restart, a removal and a change of seller" {
+  with_broker(() => {
+    sign_in("feed")
+    _ = send_all("feed", List.filled_by(8, i => "AD k{i} k{i} m used kano 200000"))
+    for (id, price) in [("d1", 100_000), ("d2", 300_000), ("d3", 110_000)] {
+      expect send("feed", "AD {id} dealer m used kano {price}") == "OK unranked"
+    }
+
+    expect send("feed", "AD x bola m used lagos 150000") == "OK rank 2 of 10 country"
+    kill()
+    start([])
+    sign_in("after")
+    expect send("after", "REMOVE d3") == "OK"
+    expect send("after", "AD x bola m used lagos 150001") == "OK rank 1 of 10 country"
+
+    // A seller's id is compared exactly, so this is another seller, and d1 counts again.
+    _ = send("after", "AD d2 Dealer m used kano 300000")
+    expect send("after", "AD x bola m used lagos 150002") == "OK rank 2 of 11 country"
   })
 }
 
@@ -212,6 +266,19 @@ test "each subscription gets its own match until it's ended" {
     expect send("buyer", "UNSUB 1\nUNSUB 1") == "OK\nERR subscription"
     _ = send("feed", "AD c chidi firman used lagos 99")
     expect receive("buyer").map(found => found.subscription) == [2]
+  })
+}
+
+test "a feed that subscribes gets each reply and then its match, even for a price rise" {
+  with_broker(() => {
+    sign_in("feed")
+    sellers_offer(1, 9, "m", "used", 200_000)
+    expect send("feed", "SUB m * * 20") == "OK 1 9"
+    for (price, number) in [(150_000, 10), (150_001, 11)] {
+      text = send("feed", "AD x bola m used lagos {price}")
+      expect text.lines()[0] == "OK rank 1 of 10 city"
+      expect parse_matches(text.lines()[1..]).map(found => Int(found.number)) == [number]
+    }
   })
 }
 
@@ -642,6 +709,28 @@ test "when a market crashes, its low prices count once they're the majority" {
     (reply, found) = post_bargain("t7", "g", 90_000)
     expect reply == "OK rank 1 of 22 city"
     expect found.median == 100_000
+  })
+}
+
+test "when half of a group ask huge prices, the real ones are left out" {
+  with_broker(() => {
+    sign_in("feed")
+    sellers_offer(1, 9, "m", "used", 200_000)
+    sellers_offer(10, 18, "m", "used", 99_999_999)
+    expect send("feed", "AD x bola m used lagos 250000") == "OK rank 1 of 10 city caution"
+  })
+}
+
+test "a city that a token price leaves with too few takes its caution from the country" {
+  with_broker(() => {
+    sign_in("feed")
+    sellers_offer(1, 8, "m", "used", 200_000)
+    sellers_offer(9, 9, "m", "used", 1_000)
+    _ = send_all("feed", List.filled_by(12, i => "AD k{i} k{i} m used kano 150000"))
+    expect send("feed", "AD x bola m used lagos 90000") == "OK rank 1 of 21 country"
+
+    sellers_offer(10, 10, "m", "used", 200_000)
+    expect send("feed", "AD x bola m used lagos 90001") == "OK rank 1 of 10 city caution"
   })
 }
 
@@ -1077,6 +1166,15 @@ test "a buyer who closes their sending side gets their whole backlog, and then t
       == List.filled_by(2_000, i => 10 + i)
 
     expect read_to_end(send_and_close("SUB k * * 50\n")) == ["OK 1 2009"]
+  })
+}
+
+test "a feed's last line is ignored if it has no end" {
+  with_broker(() => {
+    socket =
+      send_and_close("FEED {token}\nAD a bola m used lagos 200000\nAD b chidi m used lagos 15")
+    expect read_to_end(socket) == ["OK", "OK unranked"]
+    expect send("buyer", "SUB m * * 20") == "OK 1 1"
   })
 }
 
