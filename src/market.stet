@@ -24,17 +24,21 @@ data Entry {
   arrival: Number = 0,
   // The kind that its model was in when it arrived, and its number there.
   in_kind: KindKey? = none,
-  // Whether its seller has a later ad for this model and condition, which would count in its place.
-  // An older broker's ads aren't marked until their seller posts another.
+  // Whether its seller has a later ad for this model and condition (market/superseding.stet).
   is_superseded: Bool = false,
 }
 
-// The first two serve the scopes, and list a model's ads in order of arrival. The first Text is the
-// name of a condition, and the second of a pile. Give an ad at most one key in each, or a proof
-// can't tell which ads a walk reaches.
+// A key can't hold a Condition, so it has the condition's name.
+type ConditionName = Text
+
+type CityKey = (Name, ConditionName, Name, Number)
+type CountryKey = (Name, ConditionName, SupersededBy, Number)
+
+// `city` and `country` serve the scopes, and list a model's ads in order of arrival. Give an ad at
+// most one key in each, or a proof can't tell which ads a walk reaches.
 data EntryIndexes {
-  city: store.Index<(Name, Text, Name, Number)>,
-  country: store.Index<(Name, Text, Text, Number)>,
+  city: store.Index<CityKey>,
+  country: store.Index<CountryKey>,
   seller: store.Index<(Name, Id)>,
   posted: store.Index<Moment>,
   lapses: store.Due,
@@ -44,7 +48,7 @@ EntryIndexes is store.Indexes<Id, Entry> {
   fn add_keys(edit self, _id: Id, entry: Entry) {
     ad = entry.listing.ad
     @city.add((ad.model, ad.condition.name, ad.city, entry.number))
-    @country.add((ad.model, ad.condition.name, entry.pile(), entry.number))
+    @country.add((ad.model, ad.condition.name, entry.superseded_by(), entry.number))
     @seller.add((ad.model, ad.seller))
     @posted.add(entry.listing.posted)
     @lapses.add(entry.listing.posted + groups.recent)

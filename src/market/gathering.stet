@@ -16,46 +16,23 @@ fn Market.gather(self, edit group: Group) {
   match group.scope {
     :city =>
       fill(edit group, @catalogue, @entries.all_by(it => it.city).under((model, condition, city)))
-    :country | :kind | :down_to_tokunbo | :same_or_worse => @fill_from_piles(edit group)
+    :country | :kind | :down_to_tokunbo | :same_or_worse => @gather_beyond_city(edit group)
   }
 }
 
-// The ads in one pile that are still to be offered, latest first.
-type Walk {
-  latest: Entry,
-  earlier: store.Iter<Id, Entry, store.InMemory, store.ByIndex<(Name, Text, Text, Number)>>,
-}
+// Some ads that are still to be offered to a group. `next` is the latest of them.
+type Walk { next: Entry, earlier: CountryAds }
 
-fn Market.walk(self, model: Name, condition: Condition, pile: Str) -> Walk? {
-  from self
-  claim if result is some(walk) { @is_walked_by(walk) }
-  claim every id: Id {
-    if @entries.row(id) is some(entry)
-        and entry.listing.ad.model == model
-        and entry.listing.ad.condition == condition
-        and entry.pile() == pile {
-      result is some(walk) and walk.has_left(id, entry)
-    }
-  }
-
-  var earlier = @entries.all_by(it => it.country).under((model, condition.name, pile)).reversed()
-  spec rows = earlier.rows_left()
-  prove every id: Id {
-    if @entries.row(id) is some(entry)
-        and entry.listing.ad.model == model
-        and entry.listing.ad.condition == condition
-        and entry.pile() == pile {
-      earlier.plan.rows.get(id) == entry and rows.has(id)
-    }
-  }
-
-  latest = try earlier.next()?.value()
-  Walk { latest, earlier }
+// Returns a walk from the last of these ads to the first, or none if there are none.
+fn walk_back(take oldest_first: CountryAds) -> Walk? {
+  var earlier = oldest_first.reversed()
+  next = try earlier.next()?.value()
+  Walk { next, earlier }
 }
 
 // Merges a walk for each model in the scope. An index by kind would need no merge, but then a model
 // couldn't change its kind without rewriting all of its ads.
-fn Market.fill_from_piles(self, edit group: Group) {
+fn Market.gather_beyond_city(self, edit group: Group) {
   claim group.ad == old group.ad and group.now == old group.now and group.scope == old group.scope
   claim if @has_latest_ads() and @has_narrower_scopes(old group) { @is_gathered(group) }
   claim if @lists_peers(old group) { @lists_peers(group) }
@@ -76,7 +53,7 @@ fn Market.fill_from_piles(self, edit group: Group) {
       }
     }
 
-    walks.push(@walk(model, condition, latest_pile) else continue)
+    walks.push(walk_back(@latest_ads(model, condition)) else continue)
   }
 
   while not group.is_full() {
@@ -95,7 +72,7 @@ fn Market.fill_from_piles(self, edit group: Group) {
         every other: Id {
           if @entries.row(id) is some(entry)
               and @entries.row(other) is some(latest)
-              and latest.stands_for(entry) {
+              and latest.supersedes(entry) {
             group.accounts_for(entry.listing, @catalogue)
               or (any walk in walks { walk.has_left(id, entry) })
               or any walk in walks { walk.has_left(other, latest) }
@@ -104,19 +81,19 @@ fn Market.fill_from_piles(self, edit group: Group) {
       }
     }
 
-    at = walks.find_max_by(walk => (walk.latest.arrival, walk.latest.listing.posted)) else break
-    entry = walks[at].latest
+    at = walks.find_max_by(walk => (walk.next.arrival, walk.next.listing.posted)) else break
+    entry = walks[at].next
     group.offer(entry.listing, @catalogue)
 
     // A seller's latest ad may have lapsed, or be the one that's being edited.
     if not entry.is_superseded
         and group.may_add(entry.listing.ad.seller)
-        and @walk(entry.listing.ad.model, condition, entry.listing.ad.seller) is some(older) {
+        and walk_back(@superseded_ads(entry.listing.ad)) is some(older) {
       walks.push(older)
     }
 
     if walks[at].earlier.next()?.value() is some(next) {
-      walks[at].latest = next
+      walks[at].next = next
     } else {
       walks.swap_remove(at)
     }

@@ -72,25 +72,6 @@ spec fn Market.has_kind_bargains(self) -> Bool {
   }
 }
 
-// A walk that skips the superseded ads still meets each seller.
-spec fn Market.has_latest_ads(self) -> Bool {
-  every id: Id {
-    if @entries.row(id) is some(entry) and entry.is_superseded {
-      any other: Id {
-        @entries.row(other) is some(latest) and latest.stands_for(entry)
-      }
-    }
-  }
-}
-
-spec fn Entry.stands_for(self, older: Entry) -> Bool {
-  not @is_superseded and older.is_superseded and is_same_stock(@listing.ad, older.listing.ad)
-}
-
-spec fn is_same_stock(ad: Ad, other: Ad) -> Bool {
-  ad.seller == other.seller and ad.model == other.model and ad.condition == other.condition
-}
-
 // Whether an ad is listed, dated and numbered as it was, or is still not listed.
 spec fn Market.keeps_ad(self, before: Market, id: Id) -> Bool {
   was = before.entries.row(id) else return @entries.row(id) is none
@@ -168,14 +149,14 @@ spec fn Market.has_narrower_scopes(self, group: Group) -> Bool {
 
 // Whether a walk has this row still to offer.
 spec fn Walk.has_left(self, id: Id, entry: Entry) -> Bool {
-  @latest == entry or (@earlier.rows_left().has(id) and @earlier.plan.rows.get(id) == entry)
+  @next == entry or (@earlier.rows_left().has(id) and @earlier.plan.rows.get(id) == entry)
 }
 
 // Whether a walk goes by an index with no limit, and so gives each of its rows, and they're listed.
 spec fn Market.is_walked_by(self, walk: Walk) -> Bool {
   not walk.earlier.plan.is_limited
     and walk.earlier.plan.entries is not none
-    and (not @has_numbered_ads() or @lists(walk.latest.listing))
+    and (not @has_numbered_ads() or @lists(walk.next.listing))
     and every id: Id {
       if walk.earlier.plan.rows.get(id) is some(entry) { @entries.row(id) == entry }
     }
