@@ -8,6 +8,11 @@ fn Market.judge(self, ad: Ad, now: Moment) -> Verdict? {
 
   var group = Group(ad, now)
   loop {
+    invariant group.ad == ad and group.now == now
+    invariant @lists_peers(group)
+      and has_current_prices(group)
+      and has_fair_amounts(group, @catalogue)
+
     // Each scope that has been left behind had too few.
     invariant if @has_latest_ads() {
       @is_narrowest(ad, group.scope, now) and @has_narrower_scopes(group)

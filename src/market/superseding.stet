@@ -26,6 +26,15 @@ type CountryAds = store.Iter<Id, Entry, store.InMemory, store.ByIndex<CountryKey
 // Each seller's latest ad for this model and condition.
 fn Market.latest_ads(self, model: Name, condition: Condition) -> CountryAds {
   from self
+  claim @lists_each(result)
+  claim every id: Id {
+    if @entries.row(id) is some(entry)
+        and entry.listing.ad.model == model
+        and entry.listing.ad.condition == condition
+        and not entry.is_superseded {
+      result.plan.rows.get(id) == entry
+    }
+  }
 
   @entries.all_by(it => it.country).under((model, condition.name, nobody))
 }
@@ -33,6 +42,14 @@ fn Market.latest_ads(self, model: Name, condition: Condition) -> CountryAds {
 // The superseded ads that have this one's seller, model and condition.
 fn Market.superseded_ads(self, ad: Ad) -> CountryAds {
   from self
+  claim @lists_each(result)
+  claim every id: Id {
+    if @entries.row(id) is some(entry)
+        and entry.is_superseded
+        and can_supersede(ad, entry.listing.ad) {
+      result.plan.rows.get(id) == entry
+    }
+  }
 
   @entries.all_by(it => it.country).under((ad.model, ad.condition.name, ad.seller))
 }
@@ -123,4 +140,10 @@ spec fn Entry.supersedes(self, older: Entry) -> Bool {
 
 spec fn can_supersede(ad: Ad, other: Ad) -> Bool {
   ad.seller == other.seller and ad.model == other.model and ad.condition == other.condition
+}
+
+spec fn Market.lists_each(self, found: CountryAds) -> Bool {
+  every id: Id {
+    if found.plan.rows.get(id) is some(entry) { @entries.row(id) == entry }
+  }
 }

@@ -128,6 +128,18 @@ spec fn Market.are_rivals(self, rivals: [Listing], ad: Ad, scope: Scope, now: Mo
   }
 }
 
+// Whether a group has been filled from its scope, and has gained only listed, current ads at fair
+// amounts.
+spec fn Market.has_filled(self, before: Group, group: Group) -> Bool {
+  group.ad == before.ad
+    and group.now == before.now
+    and group.scope == before.scope
+    and (if @has_latest_ads() and @has_narrower_scopes(before) { @is_gathered(group) })
+    and (if @lists_peers(before) { @lists_peers(group) })
+    and (if has_current_prices(before) { has_current_prices(group) })
+    and if has_fair_amounts(before, @catalogue) { has_fair_amounts(group, @catalogue) }
+}
+
 // Whether a group has every eligible seller in its scope, or as many as fit.
 spec fn Market.is_gathered(self, group: Group) -> Bool {
   group.peers.size == 29 or every id: Id {
@@ -145,21 +157,6 @@ spec fn Market.has_narrower_scopes(self, group: Group) -> Bool {
         or group.accounts_for(entry.listing, @catalogue)
     }
   }
-}
-
-// Whether a walk has this row still to offer.
-spec fn Walk.has_left(self, id: Id, entry: Entry) -> Bool {
-  @next == entry or (@earlier.rows_left().has(id) and @earlier.plan.rows.get(id) == entry)
-}
-
-// Whether a walk goes by an index with no limit, and so gives each of its rows, and they're listed.
-spec fn Market.is_walked_by(self, walk: Walk) -> Bool {
-  not walk.earlier.plan.is_limited
-    and walk.earlier.plan.entries is not none
-    and (not @has_numbered_ads() or @lists(walk.next.listing))
-    and every id: Id {
-      if walk.earlier.plan.rows.get(id) is some(entry) { @entries.row(id) == entry }
-    }
 }
 
 // No peer is made up, or an ad that has been edited or removed.
