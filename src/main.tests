@@ -10,15 +10,21 @@ import ./matches { Match }
 
 with scenarios
 
-const token = "0123456789abcdef0123456789abcdef"
+const feed_secret = "0123456789abcdef0123456789abcdef"
 
-fn with_broker(scenario: fn()) {
+// Runs a scenario against a broker whose data folder starts with these files.
+fn with_broker(folder: [(Str, [u8])] = [], secret: Str = feed_secret, scenario: fn()) {
+  paths = folder.map(((name, _)) => "data/{name}")
+  files = List.filled_by(paths.size, i => (paths[i][..], folder[i].1))
   scenarios.run(
     main,
-    settings: ["--listen", "127.0.0.1:8090", "FEED_TOKENS=site:{token}"],
+    settings: ["--listen", "127.0.0.1:8090", "FEED_TOKENS=site:{secret}"],
+    files: files,
     scenario,
   )
 }
+
+// ## Requests
 
 // Sends a line on the named connection, which stays open, and returns whatever comes back.
 fn send(connection: Str, line: Str) -> Text {
@@ -43,7 +49,7 @@ fn send_last(connection: Str, line: Str) -> Text {
   reply.bytes().utf8_lossy().trim_end()
 }
 
-fn sign_in(connection: Str) { expect send(connection, "FEED {token}") == "OK" }
+fn sign_in(connection: Str) { expect send(connection, "FEED {feed_secret}") == "OK" }
 
 // Signs in as "feed", and has nine sellers in Lagos ask 110, 120 and so on for a used generator.
 fn open_market() {
@@ -53,10 +59,38 @@ fn open_market() {
   }
 }
 
+fn put_in_kind(kind: Str, worths: [(Text, Int)]) {
+  requests = worths.map(((model, worth)) => "KIND {kind} {model} {worth}")
+  expect send_all("feed", requests).all(reply => reply == "OK")
+}
+
+// The sellers in the range each post an ad in Lagos, with an id such as "firman-used-7".
+fn sellers_ask(first: Int, last: Int, model: Str, condition: Str, price: Int) {
+  ads = List.filled_by(last - first + 1, i => {
+    "AD {model}-{condition}-{first + i} s{first + i} {model} {condition} lagos {price}"
+  })
+
+  expect send_all("feed", ads).all(reply => reply.starts_with("OK "))
+}
+
+// The ids of a range of ads, newest first, given a prefix such as "firman-used".
+fn ad_ids(first: Int, last: Int, prefix: Str) -> List<Text> {
+  List.filled_by(last - first + 1, i => "{prefix}-{last - i}")
+}
+
+// ## Matches
+
 fn parse_matches(lines: [Str]) -> List<Match> {
   lines.map(line => {
     json.try_decode<Match>(line.trim_prefix("MATCH ")) else panic("not a match: {line}")
   })
+}
+
+// Expects some text to begin with this reply, and returns the matches that follow it.
+fn matches_after(reply: Str, text: Str) -> List<Match> {
+  lines = text.lines()
+  expect lines[0] == reply
+  parse_matches(lines[1..])
 }
 
 // Returns the matches that are waiting on the named connection.
@@ -64,12 +98,37 @@ fn receive(connection: Str) -> List<Match> {
   parse_matches(write_bytes(connection, "", 1s).bytes().utf8_lossy().lines())
 }
 
-// Subscribes to the cheapest fifth, and returns the ids of the bargains since the given number.
+fn receive_one(connection: Str) -> Match {
+  [found] = receive(connection) else panic("expected one match")
+  found
+}
+
+// Makes a connection's first subscription, and returns what's kept for it after the given number.
+fn backlog(connection: Str, request: Str, after: Int = 0) -> List<Match> {
+  matches_after("OK 1 {after}", send(connection, "{request} {after}"))
+}
+
+// The ids in the backlog of the cheapest fifth of Firmans.
 fn catch_up(connection: Str, after: Int) -> List<Text> {
-  text = send(connection, "SUB firman * * 20 {after}")
-  lines = text.lines()
-  expect lines[0] == "OK 1 {after}"
-  parse_matches(lines[1..]).map(found => found.ad.id)
+  backlog(connection, "SUB firman * * 20", after).map(found => found.ad.id)
+}
+
+// The whole backlog of a kind's cheapest fifth.
+fn kept_in_kind(connection: Str, kind: Str) -> List<Match> {
+  backlog(connection, "SUBKIND {kind} * * 20")
+}
+
+fn peer_ids(found: Match) -> List<Text> { found.group.map(peer => peer.ad.id) }
+
+// ## Time
+
+const year = day * 365
+
+// Only a row that's really gone stays gone when the clock is put back.
+fn visit_the_future(by: Duration) {
+  move_clock(by)
+  wait(1m)
+  move_clock(-by)
 }
 
 // ## The feed
@@ -200,8 +259,8 @@ test "an ad that can't be saved ends the connection, and can be sent again" {
 }
 
 test "no reply to a guess depends on the token, which is never logged or saved" {
-  secret = each(token, "0123456789abcdef0123456789abcde0", "ffffffffffffffffffff")
-  scenarios.run(main, settings: ["--listen", "127.0.0.1:8090", "FEED_TOKENS=site:{secret}"], () => {
+  secret = each(feed_secret, "0123456789abcdef0123456789abcde0", "ffffffffffffffffffff")
+  with_broker(secret: secret, () => {
     since = checkpoint()
     expect send("feed", "FEED {secret}\nAD a bola firman used lagos 100") == "OK\nOK unranked"
     for i, guess in [
@@ -231,7 +290,7 @@ test "a buyer is sent each bargain with its group, and a caution if it's too che
     expect receive("buyer") == []
 
     _ = send("feed", "AD fair bola firman used lagos 115")
-    [fair] = receive("buyer") else panic("expected one match")
+    fair = receive_one("buyer")
     expect (fair.ad.id, fair.number, fair.rank, fair.out_of, fair.caution)
       == ("fair", 10, 2, 10, false)
     expect fair.group.map(peer => peer.ad.id) == List.filled_by(9, i => "a{9 - i}")
@@ -272,12 +331,11 @@ test "each subscription gets its own match until it's ended" {
 test "a feed that subscribes gets each reply and then its match, even for a price rise" {
   with_broker(() => {
     sign_in("feed")
-    sellers_offer(1, 9, "m", "used", 200_000)
+    sellers_ask(1, 9, "m", "used", 200_000)
     expect send("feed", "SUB m * * 20") == "OK 1 9"
     for (price, number) in [(150_000, 10), (150_001, 11)] {
-      text = send("feed", "AD x bola m used lagos {price}")
-      expect text.lines()[0] == "OK rank 1 of 10 city"
-      expect parse_matches(text.lines()[1..]).map(found => Int(found.number)) == [number]
+      sent = matches_after("OK rank 1 of 10 city", send("feed", "AD x bola m used lagos {price}"))
+      expect sent.map(found => Int(found.number)) == [number]
     }
   })
 }
@@ -327,22 +385,6 @@ test "a silent subscriber stays connected, and other silent clients don't" {
 
 // ## Worse conditions
 
-// The sellers in the range each post an ad in Lagos, whose id is the condition and their number.
-fn sellers_ask(first: Int, last: Int, model: Str, condition: Str, price: Int) {
-  ads = List.filled_by(last - first + 1, i => {
-    "AD {condition}-{first + i} s{first + i} {model} {condition} lagos {price}"
-  })
-
-  expect send_all("feed", ads).all(reply => reply.starts_with("OK "))
-}
-
-// The ids of those ads, newest first.
-fn ad_ids(first: Int, last: Int, condition: Str) -> List<Text> {
-  List.filled_by(last - first + 1, i => "{condition}-{last - i}")
-}
-
-fn peer_ids(found: Match) -> List<Text> { found.group.map(peer => peer.ad.id) }
-
 test "calling an item new doesn't escape the caution that it would get as tokunbo" {
   with_broker(() => {
     sign_in("feed")
@@ -352,10 +394,10 @@ test "calling an item new doesn't escape the caution that it would get as tokunb
     for (price, caution) in [(150_000, true), (199_999, true), (200_000, false), (350_000, false)] {
       expect send("feed", "AD a bola gen-a new lagos {price}")
         == "OK rank 1 of 10 same_or_worse{if caution { " caution" } else { "" }}"
-      [found] = receive("buyer") else panic("expected one match")
+      found = receive_one("buyer")
       expect (found.ad.price, found.caution, found.median) == (price, caution, 400_000)
       expect found.scope == "same_or_worse"
-      expect peer_ids(found) == ad_ids(1, 9, "tokunbo")
+      expect peer_ids(found) == ad_ids(1, 9, "gen-a-tokunbo")
     }
   })
 }
@@ -368,9 +410,9 @@ test "a few tokunbo sellers stay in a group that used ones fill, and raise a cau
     expect send("buyer", "SUB gen-b * * 20") == "OK 1 32"
     expect send("feed", "AD b bola gen-b new lagos 150000")
       == "OK rank 1 of 30 same_or_worse caution"
-    [found] = receive("buyer") else panic("expected one match")
+    found = receive_one("buyer")
     expect (found.caution, found.median) == (true, 200_000)
-    expect peer_ids(found) == ad_ids(1, 3, "tokunbo") + ad_ids(7, 32, "used")
+    expect peer_ids(found) == ad_ids(1, 3, "gen-b-tokunbo") + ad_ids(7, 32, "gen-b-used")
     expect send("feed", "AD b bola gen-b new lagos 200000") == "OK rank 27 of 30 same_or_worse"
   })
 }
@@ -383,7 +425,8 @@ test "nine new and tokunbo sellers together keep used ones out of a new item's g
     sellers_ask(5, 29, "gen-c", "used", 200_000)
     expect send("buyer", "SUB gen-c * * 20") == "OK 1 34"
     expect send("feed", "AD c bola gen-c new lagos 380000") == "OK rank 1 of 10 same_or_worse"
-    expect receive("buyer").map(peer_ids) == [ad_ids(1, 4, "new") + ad_ids(5, 9, "tokunbo")]
+    expect receive("buyer").map(peer_ids)
+      == [ad_ids(1, 4, "gen-c-new") + ad_ids(5, 9, "gen-c-tokunbo")]
   })
 }
 
@@ -397,11 +440,6 @@ test "a seller with ads in two conditions still counts once" {
 }
 
 // ## The catalogue
-
-fn put_in_kind(kind: Str, worths: [(Text, Int)]) {
-  requests = worths.map(((model, worth)) => "KIND {kind} {model} {worth}")
-  expect send_all("feed", requests).all(reply => reply == "OK")
-}
 
 test "only a feed can change the catalogue, and only with good arguments" {
   with_broker(() => {
@@ -446,37 +484,23 @@ test "of feeds that race for a kind's last place, one gets it" {
 
 // ## Judging within a kind
 
-// The sellers in the range each post an ad in Lagos, whose id is the model and their number.
-fn sellers_offer(first: Int, last: Int, model: Str, condition: Str, price: Int) {
-  ads = List.filled_by(last - first + 1, i => {
-    "AD {model}-{first + i} s{first + i} {model} {condition} lagos {price}"
-  })
-
-  expect send_all("feed", ads).all(reply => reply.starts_with("OK "))
-}
-
-fn receive_one(connection: Str) -> Match {
-  [found] = receive(connection) else panic("expected one match")
-  found
-}
-
 test "across a kind's models, a seller counts once and never against their own ad" {
   with_broker(() => {
     sign_in("feed")
     put_in_kind("mid", [("mid-a", 100), ("mid-b", 100)])
     for i in 1..=8 {
-      for model in ["mid-a", "mid-b"] { sellers_offer(i, i, model, "used", 200_000) }
+      for model in ["mid-a", "mid-b"] { sellers_ask(i, i, model, "used", 200_000) }
     }
 
     expect send("feed", "AD decoy bola mid-b used lagos 200000") == "OK unranked"
     expect send("buyer", "SUB mid-a * * 20") == "OK 1 8"
     expect send("feed", "AD k4 bola mid-a used lagos 100000") == "OK unranked"
 
-    sellers_offer(9, 9, "mid-b", "used", 200_000)
+    sellers_ask(9, 9, "mid-b", "used", 200_000)
     expect send("feed", "AD k4 bola mid-a used lagos 110000") == "OK rank 1 of 10 kind"
-    expect peer_ids(receive_one("buyer")) == ad_ids(1, 8, "mid-a") + ["mid-b-9"]
+    expect peer_ids(receive_one("buyer")) == ad_ids(1, 8, "mid-a-used") + ["mid-b-used-9"]
 
-    sellers_offer(10, 10, "mid-a", "used", 200_000)
+    sellers_ask(10, 10, "mid-a", "used", 200_000)
     expect send("feed", "AD k4 bola mid-a used lagos 120000") == "OK rank 1 of 10 city"
   })
 }
@@ -485,18 +509,18 @@ test "a kind comes before a worse condition, which then draws on the whole kind"
   with_broker(() => {
     sign_in("feed")
     put_in_kind("big", [("big-a", 100), ("big-b", 200), ("big-c", 400)])
-    sellers_offer(1, 9, "big-a", "used", 100_000)
-    sellers_offer(10, 18, "big-b", "new", 400_000)
+    sellers_ask(1, 9, "big-a", "used", 100_000)
+    sellers_ask(10, 18, "big-b", "new", 400_000)
     expect send("buyer", "SUB big-a * * 20\nSUB big-c * * 20") == "OK 1 9\nOK 2 0"
 
     expect send("feed", "AD k5 bola big-a new lagos 180000") == "OK rank 1 of 10 kind"
     k5 = receive_one("buyer")
-    expect peer_ids(k5) == ad_ids(10, 18, "big-b")
+    expect peer_ids(k5) == ad_ids(10, 18, "big-b-new")
     expect k5.group.all(peer => peer.counts_as == 200_000)
 
     expect send("feed", "AD k6 chidi big-c tokunbo lagos 390000") == "OK rank 1 of 10 same_or_worse"
     k6 = receive_one("buyer")
-    expect peer_ids(k6) == ad_ids(1, 9, "big-a")
+    expect peer_ids(k6) == ad_ids(1, 9, "big-a-used")
     expect k6.group.all(peer => peer.counts_as == 400_000)
   })
 }
@@ -505,7 +529,7 @@ test "a kind applies to peers that arrived before it, at amounts that stay in ra
   with_broker(() => {
     sign_in("feed")
     for i in 1..=40 {
-      sellers_offer(i, i, ["wide-b", "wide-a"][i % 2], "used", 1_000_000_000_000)
+      sellers_ask(i, i, ["wide-b", "wide-a"][i % 2], "used", 1_000_000_000_000)
     }
 
     put_in_kind("wide", [("wide-a", 1), ("wide-b", 1), ("wide-c", 1_000_000)])
@@ -520,25 +544,18 @@ test "a kind applies to peers that arrived before it, at amounts that stay in ra
 
 // ## Subscribing to a kind
 
-// Subscribes to a kind's cheapest fifth on a new connection, and returns all that's kept.
-fn kept_in_kind(connection: Str, kind: Str) -> List<Match> {
-  text = send(connection, "SUBKIND {kind} * * 20 0")
-  expect text.lines()[0] == "OK 1 0"
-  parse_matches(text.lines()[1..])
-}
-
 test "a kind's buyer gets each model's bargains by its worth, and they're kept as they were" {
   with_broker(() => {
     sign_in("feed")
     put_in_kind("small", [("firman", 300), ("elepaq", 200), ("honda", 600)])
     expect send("buyer", "SUBKIND small * * 20\nSUB firman * * 20") == "OK 1 0\nOK 2 0"
-    sellers_offer(1, 4, "firman", "used", 150_000)
-    sellers_offer(5, 9, "elepaq", "used", 100_001)
+    sellers_ask(1, 4, "firman", "used", 150_000)
+    sellers_ask(5, 9, "elepaq", "used", 100_001)
     expect send("feed", "AD k1 bola firman used lagos 140000") == "OK rank 1 of 10 kind"
     [k1, by_model] = receive("buyer") else panic("expected two matches")
     expect (k1.subscription, k1.number, k1.scope, k1.median) == (1, 10, "kind", 150_001)
     expect by_model == Match { ..k1, subscription: 2, number: 5 }
-    expect peer_ids(k1) == ad_ids(1, 4, "firman") + ad_ids(5, 9, "elepaq")
+    expect peer_ids(k1) == ad_ids(1, 4, "firman-used") + ad_ids(5, 9, "elepaq-used")
     expect k1.group[..4].all(peer => peer.counts_as is none)
     expect k1.group[4..].all(peer => peer.ad.price == 100_001 and peer.counts_as == 150_001)
 
@@ -611,7 +628,7 @@ test "whatever fails, an ad that races its model's move is sent once, for just o
 // The sellers in the range each ask a token price, and are ranked among just ten others.
 fn sellers_ask_token_price(first: Int, last: Int, model: Str, price: Int) {
   for i in first..=last {
-    expect send("feed", "AD {model}-{i} s{i} {model} used lagos {price}")
+    expect send("feed", "AD {model}-used-{i} s{i} {model} used lagos {price}")
       == "OK rank 1 of 11 city caution"
   }
 }
@@ -627,60 +644,60 @@ test "an ad with a token price is judged and sent, but no other is ranked agains
   with_broker(() => {
     sign_in("feed")
     expect send("buyer", "SUB a * * 20") == "OK 1 0"
-    sellers_offer(1, 10, "a", "used", 200_000)
+    sellers_ask(1, 10, "a", "used", 200_000)
     sellers_ask_token_price(11, 13, "a", 1_000)
     expect send("feed", "AD t1 bola a used lagos 150000") == "OK rank 1 of 11 city"
     sent = receive("buyer")
     expect sent.map(found => found.number) == [11, 12, 13, 14]
-    expect sent.all(found => peer_ids(found) == ad_ids(1, 10, "a") and found.median == 200_000)
+    expect sent.all(found => peer_ids(found) == ad_ids(1, 10, "a-used") and found.median == 200_000)
   })
 }
 
 test "exactly a tenth of the median is no token price" {
   with_broker(() => {
     sign_in("feed")
-    sellers_offer(1, 10, "b", "used", 200_000)
-    sellers_offer(11, 11, "b", "used", 20_000)
-    sellers_offer(12, 12, "b", "used", 19_999)
+    sellers_ask(1, 10, "b", "used", 200_000)
+    sellers_ask(11, 11, "b", "used", 20_000)
+    sellers_ask(12, 12, "b", "used", 19_999)
     (reply, found) = post_bargain("t2", "b", 150_000)
     expect reply == "OK rank 2 of 12 city"
-    expect peer_ids(found) == ad_ids(1, 11, "b")
+    expect peer_ids(found) == ad_ids(1, 11, "b-used")
   })
 }
 
 test "the median of the peers that are left doesn't leave out any more" {
   with_broker(() => {
     sign_in("feed")
-    sellers_offer(1, 6, "c", "used", 200_000)
-    sellers_offer(7, 10, "c", "used", 100_000)
-    sellers_offer(11, 11, "c", "used", 15_000)
-    sellers_offer(12, 13, "c", "used", 1_000)
+    sellers_ask(1, 6, "c", "used", 200_000)
+    sellers_ask(7, 10, "c", "used", 100_000)
+    sellers_ask(11, 11, "c", "used", 15_000)
+    sellers_ask(12, 13, "c", "used", 1_000)
     (reply, found) = post_bargain("t3", "c", 90_000)
     expect reply == "OK rank 2 of 12 city caution"
-    expect peer_ids(found) == ad_ids(1, 11, "c") and found.median == 200_000
+    expect peer_ids(found) == ad_ids(1, 11, "c-used") and found.median == 200_000
   })
 }
 
 test "a group of 29 isn't topped up in place of its token prices" {
   with_broker(() => {
     sign_in("feed")
-    sellers_offer(1, 20, "d", "used", 300_000)
-    sellers_offer(21, 47, "d", "used", 200_000)
-    sellers_offer(48, 49, "d", "used", 1_000)
+    sellers_ask(1, 20, "d", "used", 300_000)
+    sellers_ask(21, 47, "d", "used", 200_000)
+    sellers_ask(48, 49, "d", "used", 1_000)
     (reply, found) = post_bargain("t4", "d", 150_000)
     expect reply == "OK rank 1 of 28 city"
-    expect peer_ids(found) == ad_ids(21, 47, "d")
+    expect peer_ids(found) == ad_ids(21, 47, "d-used")
   })
 }
 
 test "a seller's older ad doesn't count until their token price is removed" {
   with_broker(() => {
     sign_in("feed")
-    sellers_offer(1, 10, "e", "used", 200_000)
+    sellers_ask(1, 10, "e", "used", 200_000)
     _ = send_all("feed", ["AD c1 chidi e used lagos 100000", "AD c2 chidi e used lagos 1000"])
     (reply, found) = post_bargain("t5", "e", 150_000)
     expect reply == "OK rank 1 of 11 city"
-    expect peer_ids(found) == ad_ids(1, 10, "e")
+    expect peer_ids(found) == ad_ids(1, 10, "e-used")
 
     expect send("feed", "REMOVE c2") == "OK"
     expect send("feed", "AD t5 bola e used lagos 151000") == "OK rank 2 of 12 city"
@@ -691,12 +708,12 @@ test "a peer of another model has a token price by what it counts as" {
   with_broker(() => {
     sign_in("feed")
     put_in_kind("f", [("f-a", 100), ("f-b", 1_000), ("f-c", 5), ("f-d", 100)])
-    sellers_offer(1, 10, "f-a", "used", 200_000)
-    sellers_offer(11, 11, "f-b", "used", 150_000)
-    sellers_offer(12, 12, "f-c", "used", 10_000)
+    sellers_ask(1, 10, "f-a", "used", 200_000)
+    sellers_ask(11, 11, "f-b", "used", 150_000)
+    sellers_ask(12, 12, "f-c", "used", 10_000)
     (reply, found) = post_bargain("t6", "f-d", 150_000)
     expect reply == "OK rank 1 of 12 kind"
-    expect peer_ids(found) == ["f-c-12"] + ad_ids(1, 10, "f-a")
+    expect peer_ids(found) == ["f-c-used-12"] + ad_ids(1, 10, "f-a-used")
     expect found.group[0].counts_as == 200_000
   })
 }
@@ -704,7 +721,7 @@ test "a peer of another model has a token price by what it counts as" {
 test "when a market crashes, its low prices count once they're the majority" {
   with_broker(() => {
     sign_in("feed")
-    sellers_offer(1, 10, "g", "used", 2_000_000)
+    sellers_ask(1, 10, "g", "used", 2_000_000)
     sellers_ask_token_price(11, 21, "g", 100_000)
     (reply, found) = post_bargain("t7", "g", 90_000)
     expect reply == "OK rank 1 of 22 city"
@@ -715,8 +732,8 @@ test "when a market crashes, its low prices count once they're the majority" {
 test "when half of a group ask huge prices, the real ones are left out" {
   with_broker(() => {
     sign_in("feed")
-    sellers_offer(1, 9, "m", "used", 200_000)
-    sellers_offer(10, 18, "m", "used", 99_999_999)
+    sellers_ask(1, 9, "m", "used", 200_000)
+    sellers_ask(10, 18, "m", "used", 99_999_999)
     expect send("feed", "AD x bola m used lagos 250000") == "OK rank 1 of 10 city caution"
   })
 }
@@ -724,12 +741,12 @@ test "when half of a group ask huge prices, the real ones are left out" {
 test "a city that a token price leaves with too few takes its caution from the country" {
   with_broker(() => {
     sign_in("feed")
-    sellers_offer(1, 8, "m", "used", 200_000)
-    sellers_offer(9, 9, "m", "used", 1_000)
+    sellers_ask(1, 8, "m", "used", 200_000)
+    sellers_ask(9, 9, "m", "used", 1_000)
     _ = send_all("feed", List.filled_by(12, i => "AD k{i} k{i} m used kano 150000"))
     expect send("feed", "AD x bola m used lagos 90000") == "OK rank 1 of 21 country"
 
-    sellers_offer(10, 10, "m", "used", 200_000)
+    sellers_ask(10, 10, "m", "used", 200_000)
     expect send("feed", "AD x bola m used lagos 90001") == "OK rank 1 of 10 city caution"
   })
 }
@@ -738,12 +755,12 @@ test "a token price that leaves a model with too few sellers widens the group to
   with_broker(() => {
     sign_in("feed")
     put_in_kind("k", [("c", 100), ("c2", 100)])
-    sellers_offer(1, 20, "c2", "used", 200_000)
-    sellers_offer(21, 28, "c", "used", 200_000)
-    sellers_offer(29, 29, "c", "used", 1_000)
+    sellers_ask(1, 20, "c2", "used", 200_000)
+    sellers_ask(21, 28, "c", "used", 200_000)
+    sellers_ask(29, 29, "c", "used", 1_000)
     (reply, found) = post_bargain("t3", "c", 150_000)
     expect reply == "OK rank 1 of 29 kind"
-    expect peer_ids(found) == ad_ids(21, 28, "c") + ad_ids(1, 20, "c2")
+    expect peer_ids(found) == ad_ids(21, 28, "c-used") + ad_ids(1, 20, "c2-used")
   })
 }
 
@@ -756,7 +773,7 @@ test "a token price among new items brings in tokunbo ones, and no more than it 
     sellers_ask(32, 32, "d", "new", 1_000)
     expect send("buyer", "SUB d * * 50") == "OK 1 32"
     expect send("feed", "AD t4 bola d new lagos 400000") == "OK rank 4 of 12 same_or_worse"
-    expect peer_ids(receive_one("buyer")) == ad_ids(24, 31, "new") + ad_ids(21, 23, "tokunbo")
+    expect peer_ids(receive_one("buyer")) == ad_ids(24, 31, "d-new") + ad_ids(21, 23, "d-tokunbo")
   })
 }
 
@@ -769,7 +786,7 @@ test "a token price among tokunbo items brings in used ones" {
     sellers_ask(9, 13, "e", "new", 500_000)
     expect send("feed", "AD t5 bola e new lagos 300000") == "OK rank 5 of 13 same_or_worse"
 
-    for id in ad_ids(5, 8, "tokunbo") { expect send("feed", "REMOVE {id}") == "OK" }
+    for id in ad_ids(5, 8, "e-tokunbo") { expect send("feed", "REMOVE {id}") == "OK" }
     expect send("feed", "AD t5 bola e new lagos 301000") == "OK rank 5 of 10 same_or_worse"
   })
 }
@@ -793,22 +810,10 @@ test "a token price never brings in a better condition" {
 //   150,000 got "OK rank 1 of 30 same_or_worse".
 const older_data = embed "../test/older_data/"
 
-fn with_data(folder: [(Str, [u8])], scenario: fn()) {
-  paths = folder.map(((name, _)) => "data/{name}")
-  files = List.filled_by(paths.size, i => (paths[i][..], folder[i].1))
-  scenarios.run(
-    main,
-    settings: ["--listen", "127.0.0.1:8090", "FEED_TOKENS=site:{token}"],
-    files: files,
-    scenario,
-  )
-}
-
 test "a bargain that an older broker kept has the same standing, and today's caution" {
-  with_data(older_data, () => {
+  with_broker(folder: older_data, () => {
     move_clock(1h)
-    text = send("buyer", "SUB gen-e new * 20 0")
-    [found] = parse_matches(text.lines()[1..]) else panic("expected one match")
+    [found] = backlog("buyer", "SUB gen-e new * 20") else panic("expected one match")
     expect (found.ad.id, found.number, found.rank, found.out_of) == ("e", 33, 1, 30)
     expect peer_ids(found) == ad_ids(0, 2, "e-tokunbo") + ad_ids(3, 28, "e-used")
     expect found.scope == "same_or_worse"
@@ -817,9 +822,8 @@ test "a bargain that an older broker kept has the same standing, and today's cau
 }
 
 test "a bargain that an older broker judged by prices from the future keeps its group" {
-  with_data(older_data, () => {
-    text = send("buyer", "SUB gen-h * * 20 0")
-    expect parse_matches(text.lines()[1..]).map(peer_ids) == [ad_ids(0, 8, "h-used")]
+  with_broker(folder: older_data, () => {
+    expect backlog("buyer", "SUB gen-h * * 20").map(peer_ids) == [ad_ids(0, 8, "h-used")]
 
     sign_in("feed")
     expect send("feed", "AD later chidi gen-h used lagos 250000") == "OK unranked"
@@ -834,7 +838,7 @@ const data_before_kinds = embed "../test/data_before_kinds/"
 const match_before_kinds: [u8] = embed "../test/match_before_kinds.txt"
 
 test "ads from before kinds count in a kind's groups, but their bargains belong to none" {
-  with_data(data_before_kinds, () => {
+  with_broker(folder: data_before_kinds, () => {
     sign_in("feed")
     put_in_kind("old", [("old-a", 100), ("old-b", 50)])
     expect "{send("by-model", "SUB old-a * * 20 0")}\n" == match_before_kinds.utf8_lossy()
@@ -846,7 +850,7 @@ test "ads from before kinds count in a kind's groups, but their bargains belong 
 }
 
 test "ads from before kinds go by arrival within a model, by date between models, and last" {
-  with_data(data_before_kinds, () => {
+  with_broker(folder: data_before_kinds, () => {
     sign_in("feed")
     put_in_kind("old", [("old-x", 1), ("old-y", 1), ("old-z", 1)])
     expect send("feed", "AD y4 y4 old-y used lagos 200000") == "OK unranked"
@@ -863,10 +867,10 @@ const data_before_tokens = embed "../test/data_before_tokens/"
 const matches_before_tokens: [u8] = embed "../test/matches_before_tokens.txt"
 
 test "a kept bargain keeps the token price in its group, until its ad is edited" {
-  with_data(data_before_tokens, () => {
+  with_broker(folder: data_before_tokens, () => {
     text = send("buyer", "SUB h * * 20 0")
     expect "{text}\n" == matches_before_tokens.utf8_lossy()
-    [_, t8] = parse_matches(text.lines()[1..]) else panic("expected two matches")
+    [_, t8] = matches_after("OK 1 0", text) else panic("expected two matches")
     expect (t8.rank, t8.out_of, t8.group[0].ad.price) == (2, 12, 1_000)
 
     sign_in("feed")
@@ -876,7 +880,7 @@ test "a kept bargain keeps the token price in its group, until its ad is edited"
 }
 
 test "new ads count as later than an older broker's, through a restart" {
-  with_data(data_before_tokens, () => {
+  with_broker(folder: data_before_tokens, () => {
     sign_in("feed")
     put_in_kind("old", [("h", 1), ("i", 1), ("j", 1), ("k", 1)])
     _ = send("feed", "AD first ade i used lagos 300000")
@@ -891,13 +895,6 @@ test "new ads count as later than an older broker's, through a restart" {
 }
 
 // ## Lapsing
-
-// Only a row that's really gone stays gone when the clock is put back.
-fn visit_the_future(by: Duration) {
-  move_clock(by)
-  wait(1m)
-  move_clock(-by)
-}
 
 test "a bargain is dropped after a day, and an ad after 14" {
   with_broker(() => {
@@ -934,15 +931,13 @@ test "a bargain and an ad last until their final minute" {
 
 // ## A clock that was fast
 
-const year = day * 365
-
 test "a price that's dated exactly a day ahead counts, and one that's further ahead doesn't" {
   with_broker(() => {
     sign_in("feed")
     sellers_ask(1, 9, "gen-f", "used", 400_000)
     expect send("buyer", "SUB gen-f * * 20") == "OK 1 9"
     _ = send("feed", "AD probe bola gen-f used lagos 1")
-    [probe] = receive("buyer") else panic("expected one match")
+    probe = receive_one("buyer")
 
     (further, reply) = each((0ms, "OK rank 1 of 10 city"), (1ms, "OK unranked"))
     arrival = probe.group[0].posted - day - further
@@ -966,7 +961,7 @@ test "what arrived while the clock was a year fast has lapsed once it's put righ
     move_clock(-year)
     expect send("buyer", "SUB gen-g * * 20 0") == "OK 1 0"
     expect send("feed", "AD g bola gen-g used lagos 250000") == "OK unranked"
-    expect send("feed", "AD used-1 s1 gen-g used lagos 400000") == "OK unranked"
+    expect send("feed", "AD gen-g-used-1 s1 gen-g used lagos 400000") == "OK unranked"
     expect receive("buyer") == []
 
     // They don't come back with their date.
@@ -987,14 +982,14 @@ test "whatever fails, ads from a fast clock are removed, while feeds post and re
       move_clock(-year)
       tasks.map([1, 2], i => {
         wait(400ms * i)
-        send(["feed", "backup"][i - 1], "AD used-{i} s{i} gen-g used lagos 400000")
+        send(["feed", "backup"][i - 1], "AD gen-g-used-{i} s{i} gen-g used lagos 400000")
       })
     })
 
     wait(2m)
     sign_in("again")
     for i, reply in replies {
-      retry = send("again", "AD used-{i + 1} s{i + 1} gen-g used lagos 400000")
+      retry = send("again", "AD gen-g-used-{i + 1} s{i + 1} gen-g used lagos 400000")
       if reply.starts_with("OK") { expect (reply, retry) == ("OK unranked", "OK repeat") }
     }
 
@@ -1134,13 +1129,13 @@ fn send_and_close(text: Str) -> net.Conn {
   socket
 }
 
-// Returns the lines up to the end of a connection, or none if it's reset or stays open.
-fn read_to_end(socket: net.Conn) -> List<Text>? {
+// Returns the text up to the end of a connection, or none if it's reset or stays open.
+fn read_to_end(socket: net.Conn) -> Text? {
   var bytes = List<u8>()
   loop {
     match tasks.limit_waits(10s, () => Net.read(socket, edit bytes, 64 << 10)) {
       :ok(_) => {}
-      :closed => return bytes.utf8_lossy().lines().map(line => copy line)
+      :closed => return bytes.utf8_lossy()
       else => return none
     }
   }
@@ -1160,20 +1155,20 @@ test "a buyer who closes their sending side gets their whole backlog, and then t
   with_broker(() => {
     sign_in("feed")
     post_falling_prices("k", 0, 2_009)
-    lines = read_to_end(send_and_close("SUB k * * 50 0\n")) else panic("expected a clean end")
-    expect lines[0] == "OK 1 0" and lines.size == 2_001
-    expect parse_matches(lines[1..].map(line => line[..])).map(found => Int(found.number))
+    text = read_to_end(send_and_close("SUB k * * 50 0\n")) else panic("expected a clean end")
+    expect matches_after("OK 1 0", text).map(found => Int(found.number))
       == List.filled_by(2_000, i => 10 + i)
 
-    expect read_to_end(send_and_close("SUB k * * 50\n")) == ["OK 1 2009"]
+    expect read_to_end(send_and_close("SUB k * * 50\n")) == "OK 1 2009\n"
   })
 }
 
 test "a feed's last line is ignored if it has no end" {
   with_broker(() => {
-    socket =
-      send_and_close("FEED {token}\nAD a bola m used lagos 200000\nAD b chidi m used lagos 15")
-    expect read_to_end(socket) == ["OK", "OK unranked"]
+    socket = send_and_close(
+      "FEED {feed_secret}\nAD a bola m used lagos 200000\nAD b chidi m used lagos 15"
+    )
+    expect read_to_end(socket) == "OK\nOK unranked\n"
     expect send("buyer", "SUB m * * 20") == "OK 1 1"
   })
 }
@@ -1196,8 +1191,8 @@ fn Ask.line(self) -> Text {
 }
 
 // Subscriptions take turns, so only the order within each is compared.
-fn by_subscription(lines: [Text]) -> List<Text> {
-  lines.sorted_by(line => if line.starts_with("MATCH ") { line.cut(',').0 } else { "" })
+fn by_subscription(text: Str) -> List<Str> {
+  text.lines().sorted_by(line => if line.starts_with("MATCH ") { line.cut(',').0 } else { "" })
 }
 
 test "closing the sending side changes nothing that a buyer is sent" (
@@ -1218,8 +1213,8 @@ test "closing the sending side changes nothing that a buyer is sent" (
 
     socket = send_and_close(requests + if has_partial_line { "UNSUB 1" } else { "" })
     if is_slow { wait(50s) }
-    lines = read_to_end(socket) else panic("expected a clean end")
-    expect by_subscription(lines) == by_subscription(staying.lines().map(line => copy line))
+    text = read_to_end(socket) else panic("expected a clean end")
+    expect by_subscription(text) == by_subscription(staying)
   })
 }
 
@@ -1230,8 +1225,8 @@ test "new ads don't keep open a connection whose sending side is closed" {
     socket = send_and_close("SUB k * * 50 0\n")
     wait(1s)
     post_falling_prices("k", 100, 100)
-    lines = read_to_end(socket) else panic("expected a clean end")
-    numbers = parse_matches(lines[1..].map(line => line[..])).map(found => Int(found.number))
+    text = read_to_end(socket) else panic("expected a clean end")
+    numbers = matches_after("OK 1 0", text).map(found => Int(found.number))
 
     // The last turn may reach a few of the new ads.
     expect numbers == List.filled_by(numbers.size, i => 10 + i) and 91 <= numbers.size < 91 + 16
@@ -1348,8 +1343,7 @@ test "whatever fails, an edit or a removal takes its bargain away whole or not a
     // A write whose connection was lost may still be on its way to a slow disk.
     if not reply.starts_with("OK") { wait(10s) }
 
-    text = send("buyer", "SUB firman * * 20 0")
-    kept = parse_matches(text.lines()[1..]).map(found => Int(found.number))
+    kept = backlog("buyer", "SUB firman * * 20").map(found => Int(found.number))
     expect kept == if_saved or (kept == [10] and not reply.starts_with("OK"))
 
     // The old ad is there just if its bargain is.
@@ -1415,9 +1409,7 @@ fn Inbox.expect_matches(edit self, found: [Match]) {
 fn Inbox.toggle(edit self, buyer: Buyer) {
   @is_online = not @is_online
   if not @is_online { return close(buyer.name) }
-  text = send(buyer.name, "SUB firman * * {buyer.percent} {@last_given}")
-  expect text.lines()[0] == "OK 1 {@last_given}"
-  @expect_matches(parse_matches(text.lines()[1..]))
+  @expect_matches(backlog(buyer.name, "SUB firman * * {buyer.percent}", @last_given))
 }
 
 fn withdraw(edit inboxes: [Inbox], item: Item) {
