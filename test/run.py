@@ -5,11 +5,11 @@ ADS, BUYERS and DEALER_ADS raise the load.
 """
 import os
 import random
-import select
 import socket
 import time
 
 from harness import KIND, WORTHS, Client, broker, feed, fill_kind, post_together, timed
+from stalling import Stalled, take_every_connection
 
 ADS = int(os.environ.get("ADS", 3_000))
 BUYERS = int(os.environ.get("BUYERS", 200))
@@ -142,22 +142,14 @@ def stalled_buyers_in_every_slot_fit_in_memory(subscribe, models):
         for i in range(400)
     ])
 
-    buyers, quiet = [], f"{subscribe} * {'q' * 64} 50"
-    while (newcomer := Client()).ask(quiet).startswith("OK "):
-        assert newcomer.ask_all([quiet] * 48)[-1] == "OK 49 400"
-        buyers.append(newcomer)
+    buyers = take_every_connection(lambda _: [f"{subscribe} * {'q' * 64} 50"] * 49, last_number=400)
     assert len(buyers) > 80
 
-    # Each asks for the longest matches, with more requests behind that one, and reads nothing.
-    hangups = select.poll()
-    for buyer in buyers:
-        buyer.socket.setsockopt(socket.SOL_SOCKET, socket.SO_RCVBUF, 4096)
-        buyer.socket.sendall((f"{subscribe} * * 50 0\n" + "UNSUB 99\n" * 1_000).encode())
-        hangups.register(buyer.socket, select.POLLHUP)
-
+    # Each asks for the longest matches, with more requests behind that one.
+    stalled = Stalled(buyers, lambda _: f"{subscribe} * * 50 0\n" + "UNSUB 99\n" * 1_000)
     for i in range(40):
         assert site.ask(f"AD h{i} bola honda used kano 500") == "OK unranked"
-        assert hangups.poll(100) == []
+        stalled.check_still_connected(wait_ms=100)
 
 
 with broker():
