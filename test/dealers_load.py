@@ -1,8 +1,8 @@
 #!/usr/bin/env python3
 """Loads a kind that only eight dealers stock, so that every ad widens as far as it can."""
-import json
+from harness import Client, broker, cpu_time, feed, fill_kind
 
-from harness import Client, broker, cpu_time, feed
+WORTHS = {f"m{m}": 100 for m in range(50)}
 
 
 def load(process, site, prefix, models, i):
@@ -18,7 +18,7 @@ def load(process, site, prefix, models, i):
 
 with broker() as process:
     site = feed()
-    assert set(site.ask_all([f"KIND k m{m} 100" for m in range(50)])) == {"OK"}
+    fill_kind("k", WORTHS)
 
     # A fifth as many ads in no kind show how fast the machine is meanwhile.
     in_kind = in_none = 0
@@ -32,6 +32,5 @@ with broker() as process:
     assert buyer.ask("SUB m1 * * 20") == "OK 1 640"
     assert site.ask("AD x1 bola m0 used lagos 200000") == "OK unranked"
     assert site.ask("AD x2 chidi m1 used lagos 150000") == "OK rank 1 of 10 kind"
-    match = json.loads(buyer.lines.readline().removeprefix("MATCH "))
-    group = [peer["ad"]["id"] for peer in match["group"]]
+    group = [peer["ad"]["id"] for peer in buyer.next_match(WORTHS)["group"]]
     assert group == [f"d{d}-1-79" for d in reversed(range(8))] + ["x1"], group

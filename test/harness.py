@@ -14,6 +14,8 @@ from contextlib import contextmanager
 
 PORT = int(os.environ["PORT"])
 TOKEN = os.urandom(16).hex()
+
+# The largest kind that there can be, with the longest names.
 KIND = "k" * 64
 WORTHS = {f"{i:064}": 1_000_000 - i for i in range(50)}
 
@@ -22,11 +24,11 @@ _, MOST_FILES = resource.getrlimit(resource.RLIMIT_NOFILE)
 resource.setrlimit(resource.RLIMIT_NOFILE, (MOST_FILES, MOST_FILES))
 
 
-def counts_as(peer, ad):
-    """Fails for two models that aren't both in the kind."""
+def counts_as(peer, ad, worths):
+    """Fails for two models that don't both have a worth."""
     if peer["model"] == ad["model"]:
         return None
-    return max(1, min(peer["price"] * WORTHS[ad["model"]] // WORTHS[peer["model"]], 10**12))
+    return max(1, min(peer["price"] * worths[ad["model"]] // worths[peer["model"]], 10**12))
 
 
 class Client:
@@ -45,15 +47,17 @@ class Client:
     def ask(self, request):
         return self.ask_all([request])[0]
 
-    def next_match(self):
-        """Reads a match, and checks it against SPEC.md."""
+    def next_match(self, worths=None):
+        """Reads a match, and checks it against SPEC.md. If its group may have other models, pass
+        the worth of each model in the kind."""
         match = json.loads(self.lines.readline().removeprefix("MATCH "))
         ad, peers = match["ad"], [peer["ad"] for peer in match["group"]]
         assert len(peers) >= 9
         assert len({each["seller"] for each in peers + [ad]}) == len(peers) + 1 == match["out_of"]
         assert all(peer["id"] != ad["id"] for peer in peers)
-        assert all(peer.get("counts_as") == counts_as(peer["ad"], ad) for peer in match["group"])
-        asked = [(peer["condition"], counts_as(peer, ad) or peer["price"]) for peer in peers]
+        amounts = [counts_as(peer, ad, worths) for peer in peers]
+        assert [peer.get("counts_as") for peer in match["group"]] == amounts
+        asked = [(peer["condition"], each or peer["price"]) for peer, each in zip(peers, amounts)]
         assert match["rank"] == 1 + sum(amount <= ad["price"] for _, amount in asked)
         medians = [match["median"]] + [
             statistics.median_high(amount for each, amount in asked if each == condition)
@@ -108,8 +112,8 @@ def post_together(ads, feeds=16):
         assert all(reply.startswith("OK ") for share in shares for reply in share)
 
 
-def fill_kind():
-    replies = feed().ask_all([f"KIND {KIND} {model} {worth}" for model, worth in WORTHS.items()])
+def fill_kind(kind=KIND, worths=WORTHS):
+    replies = feed().ask_all([f"KIND {kind} {model} {worth}" for model, worth in worths.items()])
     assert set(replies) == {"OK"}
 
 

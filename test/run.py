@@ -1,6 +1,9 @@
 #!/usr/bin/env python3
 """Runs the built broker over real sockets, with the largest inputs and many buyers.
 
+Most steps share one data folder, so that the restarts open all that they've saved. Each posts the
+ads that it needs, in models of its own, unless its docstring says otherwise.
+
 ADS, BUYERS and DEALER_ADS raise the load.
 """
 import os
@@ -47,7 +50,13 @@ def dealers_at_their_quota_count_once():
     assert site.ask("AD cheap bola honda new lagos 400") == "OK rank 1 of 10 same_or_worse"
 
 
+def dealers_still_count_after_restarts():
+    """Needs the Hondas that `dealers_at_their_quota_count_once` left."""
+    assert feed().ask("AD restarted chidi honda used kano 300") == "OK rank 1 of 10 city"
+
+
 def longest_match_reaches_every_buyer_of_a_kind():
+    """Has to be the first step to use the largest kind, since it checks the kind's numbers."""
     site, city = feed(), "c" * 64
     fill_kind()
     *others, last = WORTHS
@@ -57,11 +66,14 @@ def longest_match_reaches_every_buyer_of_a_kind():
 
     reply = site.ask(f"AD {'k' * 64} {'s' * 64} {last} new {city} {9 * 10**11}")
     assert reply == "OK rank 1 of 30 same_or_worse", reply
-    assert all(buyer.next_match()["number"] == 50 for buyer in buyers)
+    assert all(buyer.next_match(WORTHS)["number"] == 50 for buyer in buyers)
 
 
 def dealers_in_every_model_of_a_kind_count_once():
+    """Shares the largest kind's models with the step above, whose ads are in better conditions."""
     site = feed()
+
+    # The ads arrive in no kind, and then join it all at once.
     assert set(site.ask_all([f"UNKIND {model}" for model in WORTHS])) == {"OK"}
     *others, last = WORTHS
     post_together([
@@ -101,7 +113,7 @@ def busy_day():
 
 
 def catch_up():
-    """Returns a model's kept bargains, up to one that's posted to mark the end."""
+    """Returns the bargains that `busy_day` left in one model, up to one that marks the end."""
     assert feed().ask("AD last last model0 used city0 1").startswith("OK ")
     buyer = Client()
     assert buyer.ask("SUB model0 * * 50 0") == "OK 1 0"
@@ -112,10 +124,11 @@ def catch_up():
 
 
 def full_broker_turns_away_only_newcomers():
-    site, buyers = feed(), []
+    site, buyers, subscribe = feed(), [], "SUB elepaq * * 20"
+    site.ask_all([f"AD e{i} e{i} elepaq used kano 500" for i in range(9)])
     for _ in range(FEW_FILES):
         newcomer = Client()
-        reply = newcomer.ask("SUB honda * * 20")
+        reply = newcomer.ask(subscribe)
         if not reply.startswith("OK "):
             break
         buyers.append(newcomer)
@@ -123,14 +136,14 @@ def full_broker_turns_away_only_newcomers():
     assert newcomer.lines.readline() == ""
     assert len(buyers) > FEW_FILES // 2
 
-    assert site.ask("AD while-full chidi honda used kano 300") == "OK rank 1 of 10 city"
+    assert site.ask("AD while-full chidi elepaq used kano 300") == "OK rank 1 of 10 city"
     assert all(buyer.next_match()["ad"]["id"] == "while-full" for buyer in buyers)
 
     # The broker closes this connection, which makes room for another.
     assert buyers[0].ask("BYE") == "ERR unknown"
     buyers[0].socket.shutdown(socket.SHUT_RDWR)
     deadline = time.monotonic() + 20
-    while (reply := Client().ask("SUB honda * * 20")) == "ERR busy" and time.monotonic() < deadline:
+    while (reply := Client().ask(subscribe)) == "ERR busy" and time.monotonic() < deadline:
         time.sleep(0.1)
     assert reply.startswith("OK 1 "), reply
 
@@ -169,6 +182,7 @@ with broker() as restarted:
     assert restarted.wait(20) == 0
 
 with broker(max_files=FEW_FILES):
+    timed(dealers_still_count_after_restarts)
     timed(full_broker_turns_away_only_newcomers)
 
 with broker(memory=LITTLE_MEMORY, data="small"):

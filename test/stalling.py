@@ -23,7 +23,7 @@ def take_every_connection(subscriptions_of, last_number=0):
 
 
 class Stalled:
-    """Has buyer i send the text `requests_of(i)`, with little room for replies, and read nothing."""
+    """Has buyer i send the text `requests_of(i)`, and read nothing from a small buffer."""
 
     def __init__(self, buyers, requests_of):
         self.buyers, self.hangups = buyers, select.poll()
