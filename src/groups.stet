@@ -211,7 +211,7 @@ pub spec fn Group.is_left_of(self, gathered: Group) -> Bool {
 spec fn is_token_price(amount: Int, median: Int) -> Bool { 10 * amount < median }
 
 // A token price, such as 1,000 for "call for price", is under a tenth of the gathered median. The
-// group's type can't rule them out, since a bargain that an older broker kept may have some.
+// group's type can't rule them out, since data from before token prices may have some.
 pub fn Group.without_token_prices(self) -> Group {
   require not @peers.is_empty()
   claim result.is_left_of(self)

@@ -1,7 +1,7 @@
 // The saved state: the recent ads, the bargains among them, and the site's catalogue. This file has
 // the tables, and each job on them is a part in market/. None waits or reads the clock.
 part market/posting, market/judging, market/gathering, market/superseding
-part market/bargains, market/lapsing, market/terms
+part market/bargains, market/lapsing, market/older_data, market/terms
 
 import server/saved_state
 import server/store
@@ -20,7 +20,7 @@ pub type Number = Int where it >= 0
 data Entry {
   listing: Listing,
   number: Number,
-  // Orders the ads of all models. It's 0 if a broker without kinds saved this.
+  // Orders the ads of all models. It's 0 in data from before kinds.
   arrival: Number = 0,
   // The kind that its model was in when it arrived, and its number there.
   in_kind: KindKey? = none,
@@ -83,12 +83,19 @@ pub type Market {
   last_numbers: store.Table<Name, Number> = store.Table(),
   last_kind_numbers: store.Table<Name, Number> = store.Table(),
 
-  // Its one row, "arrival", is that of the latest ad. It carries on from an older broker's.
-  counters: store.Table<Text, Number> = store.Table(),
-  last_older_arrival: Number = 0,
+  // How many ads have arrived, of all models. It has one row, under `arrival_count_key`.
+  arrival_count: store.Table<Text, Number> = store.Table(),
+
+  older: OlderData = OlderData {},
 }
 
-pub Market is store.Tables { last_older_arrival as "last_arrival" }
+// These are the names that the data already has on disk.
+pub Market is store.Tables {
+  arrival_count as "counters"
+  older as store.flat
+}
+
+const arrival_count_key = "arrival"
 
 pub Market is saved_state.Stored {
   // These are proved for every change, whether a request or a job makes it, and never run.

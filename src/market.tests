@@ -116,7 +116,7 @@ test "as a dealer's ads are sold or moved, the latest that's left counts" {
   expect peer_ids(market, ad, :country) == []
 }
 
-test "ads that an older broker didn't mark count the same, and their seller's next marks them" {
+test "unmarked ads from before superseding count the same, and their seller's next marks them" {
   ids = ["a", "b", "c"]
   var market = market_of(ids.map(id => dealers(id)))
   for id in ids {

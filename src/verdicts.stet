@@ -19,7 +19,8 @@ pub type Verdict {
   // A tie goes against the ad, or a price that everyone asks would be the cheapest of all.
   claim @rank == 1 + @group.peers.count(peer => peer.amount() <= @group.ad.price)
 
-// The caution isn't saved, so that a kept bargain's follows today's rule.
+// The caution isn't saved, so that a kept bargain's follows today's rule. Data from before
+// condition cautions has one, which is dropped.
 pub Verdict is store.Row { removed = ["needs_caution"] }
 
 // The peers in each condition are also asked by themselves, since the low prices of worse ones

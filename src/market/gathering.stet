@@ -42,7 +42,7 @@ fn Market.gather_beyond_city(self, edit group: Group) {
     invariant if @has_narrower_scopes(old group) { @will_reach_latest_ads(group, walks) }
     invariant if @has_narrower_scopes(old group) { @will_reach_superseded_ads(group, walks) }
 
-    at = walks.find_max_by(walk => (walk.next.arrival, walk.next.listing.posted)) else break
+    at = walks.find_max_by(walk => walk.next.arrival_order()) else break
     entry = walks[at].next
     group.offer(entry.listing, @catalogue)
 

@@ -102,8 +102,7 @@ fn Market.add_entry(edit self, listing: Listing) -> Entry {
   claim if (old self).has_latest_ads() { @has_latest_ads() }
 
   model = listing.ad.model
-  arrival = (@counters.get("arrival") else @last_older_arrival) + 1
-  @counters.put("arrival", arrival)
+  arrival = @count_arrival()
   var entry = Entry { listing, number: @last_number(:model(model)) + 1, arrival }
   @last_numbers.put(model, entry.number)
   if @catalogue.kind_of(model) is some(kind) {
@@ -115,6 +114,13 @@ fn Market.add_entry(edit self, listing: Listing) -> Entry {
   @supersede_others(listing.ad)
   @entries.insert(listing.ad.id, entry)
   entry
+}
+
+// Counts one more ad, and returns its place among all that have arrived.
+fn Market.count_arrival(edit self) -> Number {
+  arrival = (@arrival_count.get(arrival_count_key) else @older.last_arrival) + 1
+  @arrival_count.put(arrival_count_key, arrival)
+  arrival
 }
 
 // Forgets an ad, if there is one with this id. Buyers who haven't been sent it yet won't be.

@@ -1,8 +1,6 @@
 // Of a seller's ads for one model and condition, the latest supersedes the others, since it would
 // count in their place. The `country` index keeps superseded ads apart, so that a group can reach
 // each dealer's latest ad without reading the rest.
-//
-// An older broker's ads aren't marked as superseded until their seller posts another.
 part of market
 
 // The id of the seller whose later ad supersedes this one, or else `nobody`. It's not an optional,
@@ -56,7 +54,8 @@ fn Market.superseded_ads(self, ad: Ad) -> CountryAds {
 
 // ## Marking ads
 
-// Marks the listed ads that this one is about to supersede.
+// Marks the listed ads that this one is about to supersede. There's at most one left to mark,
+// except in data from before superseding.
 fn Market.supersede_others(edit self, ad: Ad) {
   claim every id: Id { @keeps_ad(old self, id) }
   claim every id: Id {

@@ -166,7 +166,7 @@ spec fn Market.lists_peers(self, group: Group) -> Bool {
 }
 
 // No price is 14 days old, or dated more than a day ahead. Group can't claim this itself, since it
-// would refuse to read a bargain that an older broker kept.
+// would refuse to read some data from before condition cautions.
 spec fn has_current_prices(group: Group) -> Bool {
   every peer in group.peers {
     group.now - peer.posted < 336h and peer.posted - group.now <= 24h

@@ -1,4 +1,4 @@
-// Data folders that older brokers wrote.
+// Data folders that older brokers wrote. market/older_data.stet says what each needs.
 import server/scenarios { kill, move_clock, start }
 import ./helpers {
   ad_ids, backlog, kept_in_kind, matches_after, peer_ids, put_in_kind, receive_one, send, sign_in,
@@ -7,15 +7,17 @@ import ./helpers {
 
 with scenarios
 
+// ## Before condition cautions
+
 // A broker with the layout in saved/0002 wrote this data folder, as a scene began.
 // - For gen-h, 9 sellers ask 400,000 while the clock is two days fast. Once it was put right, one
 //   at 300,000 got "OK rank 1 of 10 city".
 // - For gen-e, 29 sellers ask 200,000 for used, and then 3 ask 400,000 for tokunbo. A new one at
 //   150,000 got "OK rank 1 of 30 same_or_worse".
-const older_data = embed "../../test/older_data/"
+const data_before_condition_cautions = embed "../../test/data_before_condition_cautions/"
 
-test "a bargain that an older broker kept has the same standing, and today's caution" {
-  with_broker(folder: older_data, () => {
+test "a bargain from before condition cautions has the same standing, and today's caution" {
+  with_broker(folder: data_before_condition_cautions, () => {
     move_clock(1h)
     [found] = backlog("buyer", "SUB gen-e new * 20") else panic("expected one match")
     expect (found.ad.id, found.number, found.rank, found.out_of) == ("e", 33, 1, 30)
@@ -25,14 +27,16 @@ test "a bargain that an older broker kept has the same standing, and today's cau
   })
 }
 
-test "a bargain that an older broker judged by prices from the future keeps its group" {
-  with_broker(folder: older_data, () => {
+test "a kept bargain that was judged by prices from the future keeps its group" {
+  with_broker(folder: data_before_condition_cautions, () => {
     expect backlog("buyer", "SUB gen-h * * 20").map(peer_ids) == [ad_ids(0, 8, "h-used")]
 
     sign_in("feed")
     expect send("feed", "AD later chidi gen-h used lagos 250000") == "OK unranked"
   })
 }
+
+// ## Before kinds
 
 // A broker with the layout in saved/0004 wrote this data folder, and gave this reply.
 // - For old-a, nine sellers ask 200,000, and a tenth asks 150,000.
@@ -64,7 +68,9 @@ test "ads from before kinds go by arrival within a model, by date between models
   })
 }
 
-// A broker that still ranked against token prices wrote this data folder, and gave this reply.
+// ## Before token prices, and before the count of arrivals was a table
+
+// A broker with the layout in saved/0006 wrote this data folder, and gave this reply.
 // For h, ten sellers ask 200,000 and one asks 1,000. Then t8, at 150,000, got "OK rank 2 of 12
 // city".
 const data_before_tokens = embed "../../test/data_before_tokens/"
@@ -83,7 +89,7 @@ test "a kept bargain keeps the token price in its group, until its ad is edited"
   })
 }
 
-test "new ads count as later than an older broker's, through a restart" {
+test "new ads count as later than those from before the table of arrivals, through a restart" {
   with_broker(folder: data_before_tokens, () => {
     sign_in("feed")
     put_in_kind("old", [("h", 1), ("i", 1), ("j", 1), ("k", 1)])
