@@ -5,7 +5,7 @@ const max_name_size = 64
 // The site's own id for an ad or a seller, which is compared exactly.
 pub type Id = Text where is_id(it)
 
-// A model or a city. It's in lower case, so that "Lagos" and "lagos" are one market.
+// A model, a kind or a city. It's in lower case, so that "Lagos" and "lagos" are one market.
 pub type Name = Text where is_id(it) and not it.bytes.any(c => c is 'A'..='Z')
 
 pub type Naira = Int where 1 <= it <= max_price

@@ -201,7 +201,7 @@ pub fn Group.median(self) -> Naira {
 }
 
 // Whether this is a gathered group with just its token prices left out, and the rest in order.
-pub spec fn Group.is_left_of(self, gathered: Group) -> Bool {
+pub spec fn Group.omits_just_token_prices_of(self, gathered: Group) -> Bool {
   @ad == gathered.ad and @scope == gathered.scope and @now == gathered.now and any median: Int {
     is_median(median, gathered.peers)
       and @peers == gathered.peers.filter(peer => not is_token_price(peer.amount(), median))
@@ -214,7 +214,7 @@ spec fn is_token_price(amount: Int, median: Int) -> Bool { 10 * amount < median 
 // group's type can't rule them out, since data from before token prices may have some.
 pub fn Group.without_token_prices(self) -> Group {
   require not @peers.is_empty()
-  claim result.is_left_of(self)
+  claim result.omits_just_token_prices_of(self)
 
   // At least half stay, so a few huge prices can't make tokens of all the real ones.
   claim 2 * result.peers.size >= @peers.size

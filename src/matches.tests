@@ -9,7 +9,7 @@ test "a match names the ad, its standing and each of its peers" {
     group.offer(on_monday(generator("s{i}", 100 + i, city: "kano")), Catalogue())
   }
 
-  verdict = verdicts.judge(group) else panic("nine peers are enough")
+  verdict = verdicts.rank_in(group) else panic("nine peers are enough")
 
   peer = `{"ad":{"id":"s#","seller":"s#","model":"firman","condition":"used","city":"kano",`
     + `"price":10#},"posted":"2027-01-15T08:00:00.000Z"}`
@@ -32,7 +32,7 @@ test "a peer of another model keeps its ad, and is shown and ranked by what it c
     group.offer(on_monday(Ad { ..generator("s{i}", 101), model: "elepaq" }), catalogue)
   }
 
-  verdict = verdicts.judge(group) else panic("nine peers are enough")
+  verdict = verdicts.rank_in(group) else panic("nine peers are enough")
   sent = encode(1, Bargain { number: 10, verdict: Frozen.of(verdict) })
   expect sent.contains(`"rank":2,"out_of":10,"median":151,"caution":false,"scope":"kind"`)
   expect sent.count(`"price":110},"posted":"2027-01-15T08:00:00.000Z"}`) == 1

@@ -53,7 +53,8 @@ fn half_ask_over_double(price: Naira, peers: [Peer], is_asked: fn(Ad) -> Bool) -
   dearer > 0 and 2 * dearer >= peers.count(peer => is_asked(peer.ad))
 }
 
-pub fn judge(take group: Group) -> Verdict? {
+// Ranks a group's ad among just these peers, or returns none if they're too few.
+pub fn rank_in(take group: Group) -> Verdict? {
   claim (result is none) == (group.peers.size < 9)
   claim if result is some(verdict) { verdict.group == group }
 

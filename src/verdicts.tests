@@ -1,23 +1,23 @@
 import ./kinds { Catalogue }
 import ./samples { generator, monday, on_monday }
 
-fn try_judge(price: Naira, others: [Naira]) -> Verdict? {
+fn try_rank(price: Naira, others: [Naira]) -> Verdict? {
   var group = Group(generator("bola", price), monday)
   for i, other in others {
     group.offer(on_monday(generator("s{i}", other)), Catalogue())
   }
 
-  judge(group)
+  rank_in(group)
 }
 
 fn verdict_of(price: Naira, others: [Naira]) -> Verdict {
-  try_judge(price, others) else panic("the test has too few prices")
+  try_rank(price, others) else panic("the test has too few prices")
 }
 
 const nine: List<Naira> = [150, 110, 190, 130, 170, 120, 180, 140, 160]
 
 test "eight other sellers are too few, however low the price" {
-  expect try_judge(1, nine[..each(0..=8)]) is none
+  expect try_rank(1, nine[..each(0..=8)]) is none
 }
 
 test "the cheapest fifth of ten prices is the first two" {
@@ -65,8 +65,8 @@ test "leaving out token prices never takes a caution away, or worsens a rank" (
     group.offer(on_monday(generator("s{i}", other, condition)), Catalogue())
   }
 
-  with_tokens = judge(group) else panic("nine peers are enough")
-  without = judge(group.without_token_prices()) else return
+  with_tokens = rank_in(group) else panic("nine peers are enough")
+  without = rank_in(group.without_token_prices()) else return
   if with_tokens.needs_caution() { expect without.needs_caution() }
   expect without.rank <= with_tokens.rank
 

@@ -19,17 +19,27 @@ fn Market.judge(self, ad: Ad, now: Moment) -> Verdict? {
     }
 
     @gather(edit group)
+
+    // A group that's this small has every seller in its scope, as `has_too_few` needs to know.
     proof if @has_latest_ads() {
-      if group.peers.size < 9 { no_more_sellers(self, group, 9) }
-      if group.peers.size < 17 { no_more_sellers(self, group, 17) }
+      if group.peers.size < verdicts.min_peers { no_more_sellers(self, group, verdicts.min_peers) }
+      if group.peers.size < always_enough_sellers {
+        no_more_sellers(self, group, always_enough_sellers)
+      }
     }
 
-    if group.peers.size >= verdicts.min_peers {
-      verdict = verdicts.judge(group.without_token_prices())
-      if verdict is not none { return verdict }
-    }
+    verdict = rank_without_token_prices(group)
+    if verdict is not none { return verdict }
 
     // Any token prices go along, and the wider group draws its own line.
     if not group.widen() { return none }
   }
+}
+
+// Returns none if too few sellers are left.
+fn rank_without_token_prices(gathered: Group) -> Verdict? {
+  // `rank_in` tests the size of what's left, which is the test that decides. This one saves copying
+  // a group that's already too small, and keeps out an empty one, which has no median.
+  if gathered.peers.size < verdicts.min_peers { return none }
+  verdicts.rank_in(gathered.without_token_prices())
 }

@@ -12,6 +12,7 @@ pub spec fn Market.bargain_at(self, topic: Topic, number: Number) -> Frozen<Verd
 
 // Each ad has a number of its own, and each bargain is for an ad that's still listed as it was
 // judged. Each of a kind's bargains is for an ad that belongs to it, under that ad's number there.
+// Each superseded ad has a latest one that supersedes it.
 pub spec fn Market.is_valid(self) -> Bool {
   @has_numbered_ads()
     and @has_unique_numbers()
@@ -186,7 +187,7 @@ spec fn Market.is_judged(self, ad: Ad, now: Moment, outcome: Verdict?) -> Bool {
   @is_narrowest(ad, verdict.group.scope, now)
     and (every peer in verdict.group.peers { @needs_to_reach(ad, peer.ad, now) })
     and any gathered: Group {
-      @is_group_for(ad, now, gathered) and verdict.group.is_left_of(gathered)
+      @is_group_for(ad, now, gathered) and verdict.group.omits_just_token_prices_of(gathered)
     }
 }
 
@@ -201,17 +202,22 @@ spec fn Market.is_group_for(self, ad: Ad, now: Moment, group: Group) -> Bool {
     and has_fair_amounts(group, @catalogue)
 }
 
-// Whether a scope has fewer than nine sellers left once its token prices are out. Whatever they
-// ask, 17 sellers are enough.
+// Whatever they ask, this many sellers leave nine. A token price is under the median, so at least
+// half of a group stay (`Group.without_token_prices`), and half of 17 rounds up to nine.
+const always_enough_sellers = 17
+
+// Whether a scope has fewer than nine sellers left once its token prices are out.
 spec fn Market.has_too_few(self, ad: Ad, scope: Scope, now: Moment) -> Bool {
-  not @has_sellers(17, ad, scope, now)
+  not @has_sellers(always_enough_sellers, ad, scope, now)
     and (not @has_sellers(9, ad, scope, now) or any gathered: Group {
       gathered.scope == scope and @is_group_for(ad, now, gathered) and leaves_too_few(gathered)
     })
 }
 
 spec fn leaves_too_few(gathered: Group) -> Bool {
-  any left: Group { left.is_left_of(gathered) and left.peers.size < 9 }
+  any left: Group {
+    left.omits_just_token_prices_of(gathered) and left.peers.size < 9
+  }
 }
 
 // Another model or a worse condition only counts if the closer sellers are too few.
