@@ -15,7 +15,6 @@ type Model {
   ranked: List<Ranked> = [],   // Every listed ad that was ranked, however dear, under each topic.
   arrivals: List<Topic> = [],  // The topics of each ad that has ever been taken.
   catalogue: Map<Text, Membership> = Map(),
-  token_outcomes: Set<Text> = Set(),  // Words for what has come of leaving out token prices.
 }
 
 fn Model.last_number(self, topic: Topic) -> Int { @arrivals.count(other => other == topic) }
@@ -51,9 +50,14 @@ fn sorted_amounts(peers: [Peer]) -> List<Int> {
   peers.map(peer => Int(peer.counts_as else peer.ad.price)).sorted()
 }
 
-// Returns the scope's name and the group, or none if it has too few sellers.
-fn Model.group(edit self, ad: Ad, now: Moment) -> (Text, List<Peer>)? {
-  var latest_by_seller = Map<Text, Peer>()
+// A scope that had at least nine sellers, and its peers that are left without token prices.
+data Attempt { scope: Text, peers: List<Peer>, had_token_prices: Bool }
+
+fn Attempt.has_enough(self) -> Bool { @peers.size >= 9 }
+
+// Returns the attempts at an ad's group, up to the first that has enough sellers left.
+fn Model.attempts(self, ad: Ad, now: Moment) -> List<Attempt> {
+  var latest_by_seller = Map<Text, Peer>(), attempts = List<Attempt>()
   for (scope, condition) in steps_for(ad.condition) {
     for listing in @oldest_first.reversed() {
       other = listing.ad
@@ -69,15 +73,13 @@ fn Model.group(edit self, ad: Ad, now: Moment) -> (Text, List<Peer>)? {
       gathered = copy latest_by_seller.values().first_items(29)
       median = sorted_amounts(gathered)[gathered.size / 2]
       left = gathered.filter(peer => (peer.counts_as else peer.ad.price) >= median.ceil_div(10))
-      if left.size < gathered.size {
-        @token_outcomes.add("{scope}, {if left.size >= 9 { "enough" } else { "too few" }} left")
-      }
-
-      if left.size >= 9 { return (scope, left) }
+      attempt = Attempt { scope, peers: left, had_token_prices: left.size < gathered.size }
+      attempts.push(attempt)
+      if attempt.has_enough() { break }
     }
   }
 
-  none
+  attempts
 }
 
 fn Model.remove(edit self, id: Str) {
@@ -99,13 +101,32 @@ fn Model.owed(self, wish: Wish, after: Int, now: Moment) -> List<Ranked> {
 
 // ## Posting
 
-// Posts an ad to both, and returns a word for what happened.
-fn post_to_both(edit market: Market, edit model: Model, ad: Ad, now: Moment) -> Text {
+// Words for what has happened in a history, so that a test can tell that it tried enough.
+data Reached {
+  outcomes: Set<Text> = Set(),
+  token_outcomes: Set<Text> = Set(),  // What came of leaving out token prices, in each scope.
+}
+
+fn Reached.note_token_prices(edit self, attempts: [Attempt]) {
+  for attempt in attempts {
+    left = if attempt.has_enough() { "enough" } else { "too few" }
+    if attempt.had_token_prices { @token_outcomes.add("{attempt.scope}, {left} left") }
+  }
+}
+
+fn post_to_both(
+  edit market: Market,
+  edit model: Model,
+  ad: Ad,
+  now: Moment,
+  edit reached: Reached,
+) {
   listing = Listing { ad, posted: now }
   outcome = market.post(listing)
   if model.oldest_first.any(known => known.ad == ad and not has_lapsed(known, 336h, now)) {
     expect outcome is :repeat
-    return "repeat"
+    reached.outcomes.add("repeat")
+    return
   }
 
   model.remove(ad.id)
@@ -113,9 +134,12 @@ fn post_to_both(edit market: Market, edit model: Model, ad: Ad, now: Moment) -> 
   var topics: List<Topic> = [:model(ad.model)]
   if model.catalogue.get(ad.model) is some(membership) { topics.push(:kind(membership.kind)) }
   model.arrivals.extend(topics)
-  (scope, peers) = model.group(ad, now) else {
+  attempts = model.attempts(ad, now)
+  reached.note_token_prices(attempts)
+  Attempt { scope, peers, .. } = attempts.first_where(it => it.has_enough()) else {
     expect outcome is :unranked
-    return "unranked"
+    reached.outcomes.add("unranked")
+    return
   }
 
   :ranked(verdict) = outcome else panic("the ad wasn't ranked")
@@ -139,7 +163,8 @@ fn post_to_both(edit market: Market, edit model: Model, ad: Ad, now: Moment) -> 
 
   expect verdict.needs_caution() == (2 * ad.price < median or is_low_for_a_condition)
   reach = if peers.size == 29 { "full" } else { scope }
-  if peers.all(peer => peer.ad.model == ad.model) { reach } else { "{reach}, mixed" }
+  is_mixed = peers.any(peer => peer.ad.model != ad.model)
+  reached.outcomes.add(if is_mixed { "{reach}, mixed" } else { reach })
 }
 
 // ## Buyers
@@ -247,12 +272,41 @@ fn change_catalogue(edit rng: random.Rng, edit market: Market, edit model: Model
   }
 }
 
-fn run_history(seed: u64, steps: Size, has_kinds: Bool, has_tokens: Bool = false) -> Set<Text> {
+// What a history's site sends, beyond ordinary ads and removals.
+data Site { changes_kinds: Bool = false, sends_token_prices: Bool = false }
+
+// Draws an ad to post or to remove.
+fn Site.next_ad(self, edit rng: random.Rng, model: Model) -> Ad {
+  var ad = if rng.below(10) == 0 and rng.choice(model.oldest_first) is some(known) {
+    copy known.ad
+  } else if @changes_kinds {
+    // Most are used, so that even a whole kind is often short of better ones.
+    Ad { ..random_ad(edit rng), condition: Condition.all[2 - skewed(edit rng)] }
+  } else {
+    random_ad(edit rng)
+  }
+
+  // Prices are otherwise 10 to 120, so these fall on both sides of a tenth of the median.
+  if @sends_token_prices and rng.below(4) == 0 { ad.price = 1 + rng.below(8) }
+
+  // Aim some edits and removals at the newest ads, which buyers may not have been sent yet.
+  if rng.below(10) == 0 and rng.choice(model.oldest_first.last_items(5)) is some(newest) {
+    ad.id = newest.ad.id
+  }
+
+  ad
+}
+
+const steps_per_history = 1_500
+
+fn run_history(seed: u64, site: Site) -> Reached {
   var rng = random.new(seed), market = Market(), model = Model {}, now = monday
   var buyers = List.filled_by(6, _ => subscribe(market, model, random_wish(edit rng, model), none))
-  var outcomes = Set<Text>()
-  for _ in 0..steps {
-    if has_kinds and rng.below(10) == 0 { change_catalogue(edit rng, edit market, edit model) }
+  var reached = Reached {}
+  for _ in 0..steps_per_history {
+    if site.changes_kinds and rng.below(10) == 0 {
+      change_catalogue(edit rng, edit market, edit model)
+    }
 
     // Now and then the site is quiet for days, or the clock is set back.
     now += match rng.below(200) {
@@ -264,46 +318,30 @@ fn run_history(seed: u64, steps: Size, has_kinds: Bool, has_tokens: Bool = false
 
     // The job runs late, so some ads from the future are gone before their date, and some aren't.
     if rng.below(20) == 0 {
-      while market.remove_future_ads(now) { outcomes.add("removed from the future") }
+      while market.remove_future_ads(now) { reached.outcomes.add("removed from the future") }
       for listing in model.oldest_first.filter(it => it.posted > now + 24h) {
         model.remove(listing.ad.id)
       }
     }
 
-    var ad = if rng.below(10) == 0 and rng.choice(model.oldest_first) is some(known) {
-      copy known.ad
-    } else if not has_kinds {
-      random_ad(edit rng)
-    } else {
-      // Most are used, so that even a whole kind is often short of better ones.
-      Ad { ..random_ad(edit rng), condition: Condition.all[2 - skewed(edit rng)] }
-    }
-
-    // Prices are otherwise 10 to 120, so these fall on both sides of a tenth of the median.
-    if has_tokens and rng.below(4) == 0 { ad.price = 1 + rng.below(8) }
-
-    // Aim some edits and removals at the newest ads, which buyers may not have been sent yet.
-    if rng.below(10) == 0 and rng.choice(model.oldest_first.last_items(5)) is some(newest) {
-      ad.id = newest.ad.id
-    }
-
+    ad = site.next_ad(edit rng, model)
     if rng.below(10) == 0 {
       market.remove(ad.id)
       model.remove(ad.id)
     } else {
-      outcomes.add(post_to_both(edit market, edit model, ad, now))
+      post_to_both(edit market, edit model, ad, now, edit reached)
     }
 
     turn = rng.below(buyers.size)
-    outcomes.extend(buyers[turn].take_turn(edit rng, market, model, now))
+    reached.outcomes.extend(buyers[turn].take_turn(edit rng, market, model, now))
   }
 
-  if has_tokens { model.token_outcomes } else { outcomes }
+  reached
 }
 
 test "the market and its buyers agree with plain lists, in histories that reach every outcome" {
   set_time_limit(120s)
-  outcomes = run_history(u64(each(0..10)), 1_500, has_kinds: false)
+  outcomes = run_history(u64(each(0..10)), Site {}).outcomes
   expect outcomes.keys().sorted() == [
     "city",
     "country",
@@ -320,7 +358,7 @@ test "the market and its buyers agree with plain lists, in histories that reach 
 
 test "they also agree while models join, leave and change kinds" {
   set_time_limit(120s)
-  outcomes = run_history(u64(each(0..10)), 1_500, has_kinds: true)
+  outcomes = run_history(u64(each(0..10)), Site { changes_kinds: true }).outcomes
   for outcome in [
     "city",
     "country",
@@ -338,7 +376,8 @@ test "they also agree when a quarter of the ads ask next to nothing" {
   set_time_limit(120s)
   var outcomes = Set<Text>()
   for seed in 0..10 {
-    outcomes.add_all(run_history(u64(seed), 1_500, has_kinds: seed % 2 == 0, has_tokens: true))
+    site = Site { changes_kinds: seed % 2 == 0, sends_token_prices: true }
+    outcomes.add_all(run_history(u64(seed), site).token_outcomes)
   }
 
   for scope in ["city", "country", "kind", "same_or_worse"] {
