@@ -25,8 +25,7 @@ None.
 - A match that's been sent isn't recalled, and a kept bargain's group still shows peers that have since been removed.
 - Ads that a broker from before kinds saved count as earlier than all others. Each model's keep their order of arrival, and between models they go by date.
 - A bargain that an older broker kept has the number, group and rank that it was given, and a caution if today's rule gives it one.
-- A seller may have 200 recent ads for each model, and a connection 50 subscriptions. An edit that would pass the quota is refused, and the ad stays as it was. A line may have 1,024 bytes.
-- A connection that is neither a feed nor subscribed is closed after 5 silent minutes. One that reads nothing for a minute while output is waiting is closed too.
+- An edit that would take a seller past their quota for a model is refused.
 - A client that has closed its sending side may also get a few bargains that arrive while it's sent its backlog. If a shutdown or a minute of not reading cuts that short, the connection is reset.
 - When memory is nearly full, an `AD` or a `KIND` that adds data gets `ERR down`. Removals still work.
 - A public address may try 30 wrong tokens, and then one every 2 seconds. Beyond that it gets `ERR busy`, unless the token that it tries has 16 bytes or more.
