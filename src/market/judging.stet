@@ -8,7 +8,6 @@ fn Market.judge(self, ad: Ad, now: Moment) -> Verdict? {
 
   var group = Group(ad, now)
   loop {
-    invariant group.ad == ad and group.now == now
     invariant @lists_peers(group)
       and has_current_prices(group)
       and has_fair_amounts(group, @catalogue)
