@@ -15,6 +15,10 @@ fn Market.gather_in_city(self, edit group: Group) {
   proved require group.scope is :city
   claim @has_filled(old group, group)
 
+  // It skips no ad, so it needs nothing of the market to find every seller, and it drops no peer.
+  claim @is_gathered(group)
+  claim every peer in old group.peers { group.peers.has(peer) }
+
   Ad { model, condition, city, .. } = group.ad
   for row in @entries.all_by(it => it.city).under((model, condition.name, city)).reversed() {
     invariant if @lists_peers(old group) { @lists_peers(group) }
